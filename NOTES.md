@@ -1,0 +1,17 @@
+# Notes
+
+## Open questions
+- **What does a capture look like?** SPEC.md gives no format. The program reads text with one frame on each line, `TIME PORT KIND [DETAIL]`, and doesn't read pcap.
+- **Does "consecutive" mean by arrival or by time?** By time. A frame that arrives late goes where its timestamp puts it, and may join two episodes into one.
+- **Does an acknowledged episode stay so when it gets another frame?** No, it's open again, since nobody has explained that frame.
+- **What if a removed port reports another error?** It comes back, with only the new frames, since a port that still has errors wasn't decommissioned.
+- **Should acknowledgements and removals outlast the program?** SPEC.md doesn't ask for that, so nothing is saved, and the capture is never changed.
+
+## Rules that must always hold
+1. Two consecutive frames of a port are in the same episode exactly when they're at most the quiet gap apart.
+2. Every frame is in exactly one episode, of its own port.
+3. No episode points at a missing frame, and no frame is in a missing episode, whatever I acknowledge or remove.
+4. The header's counts are right, and the acknowledged count never exceeds the total.
+5. A new error is never hidden in an episode that I acknowledged earlier.
+6. Acknowledging or removing affects only what I chose, even while frames are arriving.
+7. No input is dropped without my being told.
