@@ -1,0 +1,45 @@
+// An error frame, and the line of a capture that reports one.
+import time
+
+// Milliseconds since 1970 in UTC, within the years 0 to 9999 that RFC 3339 can write.
+pub type Millis = Int where -62_167_219_200_000 <= it <= 253_402_300_799_999
+
+pub data Frame { at: Millis, kind: Text, detail: Text = "" }
+
+pub data Report { port_name: Text, frame: Frame }
+
+pub table Problem | message: Str {
+  too_short       | "expected TIME PORT KIND"
+  bad_time        | "the time isn't milliseconds or RFC 3339"
+  bad_port        | "the port's name isn't UTF-8"
+}
+
+const blank = ascii_set(" \t")
+
+// Reads `TIME PORT KIND [DETAIL]`. Returns none for a blank line or a comment.
+pub fn parse(line: [u8]) -> Report? {
+  content = line.trim()
+  if content.is_empty() or content.starts_with("#") { return none }
+
+  (stamp, after_stamp) = first_word(content)
+  (name, after_name) = first_word(after_stamp)
+  (kind, detail) = first_word(after_name)
+  if kind.is_empty() { fail Problem.too_short }
+  at = parse_time(stamp) else fail Problem.bad_time
+
+  // Replacing a name's bad bytes could mix up two ports, but the rest is only shown.
+  port_name = name.utf8() else fail Problem.bad_port
+  Report { port_name, frame: Frame { at, kind: kind.utf8_lossy(), detail: detail.utf8_lossy() } }
+}
+
+// Returns the first word, and what follows the blanks after it.
+fn first_word(text: [u8]) -> ([u8], [u8]) {
+  end = text.find_in(blank) else text.size
+  (text[..end], text[text.skip(end, blank)..])
+}
+
+fn parse_time(stamp: [u8]) -> Millis? {
+  if stamp.to_int() is some(number) { return Millis.of(number) }
+  moment = try time.parse(stamp)
+  Millis.of(moment.micros().floor_div(1000))
+}

@@ -1,0 +1,36 @@
+test "a line has a time, a port, a kind and perhaps a detail" {
+  expect parse("1500 eth0 crc")
+    == Report { port_name: "eth0", frame: Frame { at: 1500, kind: "crc" } }
+  expect parse(" 7\tGi1/0/2   framing  len=61  vlan 4 \r") == Report {
+    port_name: "Gi1/0/2",
+    frame: Frame { at: 7, kind: "framing", detail: "len=61  vlan 4" },
+  }
+}
+
+test "blank lines and comments report nothing" {
+  expect parse(each("", " \t", "# 1 eth0 crc", "  #")) is none
+}
+
+test "an RFC 3339 time is rounded down to a millisecond" {
+  expect parse_time("2027-01-07T10:00:00.123999Z") == 1_799_316_000_123
+  expect parse_time("2027-01-07T11:00:00+01:00") == 1_799_316_000_000
+  expect parse_time("1969-12-31T23:59:59.9995Z") == -1
+  expect parse_time("0000-01-01T00:00:00Z") == -62_167_219_200_000
+  expect parse_time("9999-12-31T23:59:59.999Z") == 253_402_300_799_999
+}
+
+test "a damaged line says what's wrong with it" {
+  expect parse(each("1", "1 eth0", "1 eth0 ")) fails :too_short
+  stamp = each("noon", "1.5", "253402300800000", "99999999999999999999", "2027-02-30T00:00:00Z")
+  expect parse("{stamp} eth0 crc") fails :bad_time
+  expect parse(concat(["1 eth", [0xff], " crc"])) fails :bad_port
+}
+
+test "bad bytes in a detail don't lose the frame" {
+  expect parse(concat(["1 eth0 crc a", [0xff]]))?.frame.detail == "a\u{fffd}"
+}
+
+test "any line is read or refused" (line: List<u8>) {
+  report = parse(line) catch _ { return }
+  if report is some(found) { expect found.port_name != "" and found.frame.kind != "" }
+}

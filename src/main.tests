@@ -1,0 +1,57 @@
+// These tests run the real main on a fake terminal. Time is simulated, so waiting takes no time.
+import sockets { FakeSignals }
+import system { FakeDisk, FakeEnv, FakeLog, FakeStdin, FakeStdout }
+import unix { FakeTerminal }
+import extra/tui
+
+fn disk_with_capture() -> FakeDisk {
+  var disk = FakeDisk.new()
+  disk.files["errors.log"] = copy "1000 eth0 crc\r\n3000 eth0 crc\n9000 eth0 framing".bytes
+  disk
+}
+
+with Env = FakeEnv { vars: Map(), arguments: ["errors.log"] },
+  Fs, Disk = disk_with_capture(),
+  Log = FakeLog.new(),
+  Signals = FakeSignals.new(),
+  Stdin = FakeStdin { input: [], stays_open: true },
+  Stdout, Console = FakeStdout.new(),
+  Terminal = FakeTerminal.new()
+
+// Returns what was on the screen just before the program left it.
+fn last_screen() -> Text {
+  var pane = tui.Pane.new(80, 24, 0)
+  _ = pane.push(Stdout.out.cut_bytes("\x1b[?1049l").0)
+  pane.frame(0).text()
+}
+
+test "q quits, and the terminal is put back" {
+  // If the q were lost, the program would rightly keep running.
+  run_as_written()
+  Stdin.after(2s, "q")
+  expect main() == 0 and Terminal.mode is :normal
+  expect last_screen().contains("3 frames")
+}
+
+test "Ctrl-C isn't a success" {
+  run_as_written()
+  Stdin.after(1s, "\x03")
+  expect main() == 130
+}
+
+test "the terminal is put back after SIGTERM" {
+  run_as_written()  // If the signal were lost, the program would rightly keep running.
+  Signals.after(1s, :term)
+  _ = main()
+  expect Terminal.mode is :normal and Signals.exit_signal == :term
+}
+
+test "it says so if there's no terminal" {
+  Terminal.attached = false
+  expect main() == 1 and Log.lines.any(line => line.contains("can't use the terminal"))
+}
+
+test "it says so if the capture is missing" {
+  Fs.files.clear()
+  expect main() == 1 and Log.lines.any(line => line.contains("no such file"))
+}
