@@ -30,7 +30,7 @@ test "bad bytes in a detail don't lose the frame" {
   expect parse(concat(["1 eth0 crc a", [0xff]]))?.frame.detail == "a\u{fffd}"
 }
 
-test "any line is read or refused" (line: List<u8>) {
-  report = parse(line) catch _ { return }
-  if report is some(found) { expect found.port_name != "" and found.frame.kind != "" }
+test "whatever follows a good time is read or refused" (at: Millis, rest: List<u8>) {
+  report = parse(concat(["{at} e", rest, " crc"])) catch :bad_port { return }
+  expect report is some(found) and found.frame.at == at and found.port_name.starts_with("e")
 }
