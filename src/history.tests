@@ -1,0 +1,60 @@
+fn history_of(gap: QuietGap, times: [Millis]) -> History {
+  var history = History.new(gap)
+  for at in times { history.add(Frame { at, kind: "crc" }) }
+  history
+}
+
+// Returns the times in each episode, and checks that its ends are those of its frames.
+fn History.times(self) -> List<List<Millis>> {
+  expect @episodes.size() == @timeline.size
+  @timeline.map(id => {
+    times = @grouping.members_of(id).map(member => @frames.at(member).at).sorted()
+    expect times.first() == @episodes.at(id).first and times.last() == @episodes.at(id).last
+    times
+  })
+}
+
+// The rule as SPEC.md words it: sort the frames, and split wherever the port was quiet for longer.
+fn split_at_gaps(gap: Int, times: [Millis]) -> List<List<Millis>> {
+  var groups = List<List<Millis>>()
+  sorted = times.sorted()
+  for index, at in sorted {
+    if index == 0 or at - sorted[index - 1] > gap { groups.push([]) }
+    groups[groups.size - 1].push(at)
+  }
+
+  groups
+}
+
+test "a silence of exactly the gap continues an episode, and a longer one ends it" {
+  expect history_of(10, [0, 10, 20, 31]).times() == [[0, 10, 20], [31]]
+}
+
+test "with no gap, only frames of the same millisecond share an episode" {
+  expect history_of(0, [5, 6, 5]).times() == [[5, 5], [6]]
+}
+
+test "a late frame can start, extend or join episodes" {
+  expect history_of(10, [0, 40, 20]).times() == [[0], [20], [40]]
+  expect history_of(10, [0, 40, 30]).times() == [[0], [30, 40]]
+  expect history_of(10, [0, 20, 10]).times() == [[0, 10, 20]]
+  expect history_of(10, [0, 20, 21, 10]).times() == [[0, 10, 20, 21]]
+}
+
+test "the widest times and gap don't overflow" {
+  (earliest, latest) = (Millis(-62_167_219_200_000), Millis(253_402_300_799_999))
+  expect history_of(Int.max_value(), [latest, earliest]).times() == [[earliest, latest]]
+  expect history_of(0, [latest, earliest]).times() == [[earliest], [latest]]
+}
+
+// These are small, so that frames often tie or fall exactly a gap apart.
+type SmallGap = Int where 0 <= it <= 6
+type SmallTime = Int where -20 <= it <= 40
+
+test "frames in any order are grouped as if they were sorted" (
+  gap: SmallGap,
+  drawn: List<SmallTime>,
+) {
+  times = drawn.map(at => Millis(at))
+  expect history_of(gap, times).times() == split_at_gaps(gap, times)
+}
