@@ -1,10 +1,13 @@
 // The console's state, and what the technician can do to it. It knows nothing about the screen.
 import ./feed { Feed }
+import ./history { QuietGap }
+import ./network { Network }
 
-pub type App { pub readonly feed: Feed = Feed.new(), pub readonly frame_count: Size = 0 }
+pub type App { pub readonly network: Network, pub readonly feed: Feed = Feed.new() }
 
-pub fn App.new() -> App { App {} }
+pub fn App.new(gap: QuietGap) -> App { App { network: Network.new(gap) } }
 
 pub fn App.receive(edit self, line: [u8]) {
-  if @feed.read_line(line) is not none { @frame_count += 1 }
+  report = @feed.read_line(line) else return
+  @network.add(report.port_name, report.frame)
 }

@@ -1,4 +1,4 @@
-// episodes FILE
+// episodes [--gap MS] FILE
 //
 // Reads error frames, and shows them on the terminal until the user quits.
 import cli
@@ -7,12 +7,16 @@ import screen_io { ScreenIo }
 import terminal
 import extra/term_ui as ui
 import ./app { App }
+import ./history { QuietGap }
 import ./view
 
 // Shows each port's line errors as episodes. Each line of FILE is TIME PORT KIND [DETAIL].
-data Options { file: cli.File }
+data Options {
+  file: cli.File,
+  gap: QuietGap = 5000,  // start a new episode after a silence of more than MS milliseconds
+}
 
-Options is cli.Cli { file as "FILE" }
+Options is cli.Cli { file as "FILE", gap as "-g --gap MS" }
 
 // How long the program has to finish after a signal such as SIGTERM.
 const time_to_stop = 5s
@@ -31,7 +35,7 @@ fn run_on_screen(edit app: App) -> ui.Ending {
 
 fn main() -> u8 {
   options = cli.read<Options>("episodes") catch e { return cli.report(e) }
-  var app = App.new()
+  var app = App.new(options.gap)
   io.reader(options.file.path()).each_line(line => app.receive(line)) catch e {
     return io.report(1, "episodes: {e}")
   }

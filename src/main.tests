@@ -55,3 +55,17 @@ test "it says so if the capture is missing" {
   Fs.files.clear()
   expect main() == 1 and Log.lines.any(line => line.contains("no such file"))
 }
+
+test "--gap sets the quiet gap, which is otherwise five seconds" {
+  run_as_written()
+  (gap, expected) = each(("", "2 open"), ("--gap=6000", "1 open"), ("--gap=0", "3 open"))
+  if gap != "" { Env.arguments.push(gap) }
+  Stdin.after(1s, "q")
+  expect main() == 0 and last_screen().contains(expected)
+}
+
+test "a gap that isn't a count of milliseconds is refused" {
+  run_as_written()
+  Env.arguments.push(each("--gap=-1", "--gap=soon"))
+  expect main() == 2
+}
