@@ -1,13 +1,48 @@
 // The console's state, and what the technician can do to it. It knows nothing about the screen.
 import ./feed { Feed }
-import ./history { QuietGap }
+import ./frame { Millis }
+import ./history { History, QuietGap }
 import ./network { Network }
 
-pub type App { pub readonly network: Network, pub readonly feed: Feed = Feed.new() }
+// A port, and a time within one of its episodes. Unlike a row's number, these mean the same
+// episode after new frames have added others or joined it to its neighbor.
+pub data Selection { port_name: Text, at: Millis }
+
+pub type App {
+  pub readonly network: Network,
+  pub readonly feed: Feed = Feed.new(),
+  // This is none only while there are no ports.
+  pub readonly selection: Selection? = none,
+}
 
 pub fn App.new(gap: QuietGap) -> App { App { network: Network.new(gap) } }
 
 pub fn App.receive(edit self, line: [u8]) {
   report = @feed.read_line(line) else return
   @network.add(report.port_name, report.frame)
+  if @selection is none { @select_port(0) }
+}
+
+// Returns the selected port's history.
+pub fn App.port(self) -> read History? { @network.ports[(try @selection).port_name] }
+
+pub fn App.port_row(self) -> Size {
+  selection = @selection else return 0
+  @network.position_of(selection.port_name)
+}
+
+pub fn App.episode_row(self) -> Size {
+  selection = @selection else return 0
+  @network.ports[selection.port_name].position_at(selection.at)
+}
+
+// Selects a port, and its first episode.
+pub fn App.select_port(edit self, row: Size) {
+  port_name = @network.names[row]
+  @selection = Selection { port_name, at: @network.ports[port_name].episode(0).first }
+}
+
+pub fn App.select_episode(edit self, row: Size) {
+  edit selection = @selection else return
+  selection.at = @network.ports[selection.port_name].episode(row).first
 }

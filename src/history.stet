@@ -22,6 +22,11 @@ pub fn History.new(gap: QuietGap) -> History { History { gap } }
 // Returns the episode at this position in the timeline.
 pub fn History.episode(self, position: Size) -> read Episode { @episodes.at(@timeline[position]) }
 
+// Returns the frames of the episode at this position, in no particular order.
+pub fn History.members(self, position: Size) -> [Id<Frame>] {
+  @grouping.members_of(@timeline[position])
+}
+
 // Returns the position of the first episode that isn't over by this time, or else the timeline's
 // size.
 pub fn History.position_at(self, at: Millis) -> Size {

@@ -25,7 +25,7 @@ const time_to_stop = 5s
 fn run_on_screen(edit app: App) -> ui.Ending {
   (ending, received) = terminal.full_screen(time_to_stop, screen => with ScreenIo = screen.io() {
     // `ui.run` would copy every frame of the capture at each key.
-    ui.run_without_undo((edit provider) => with ui.View = edit provider { view.show(app) })
+    ui.run_without_undo((edit provider) => with ui.View = edit provider { view.show(edit app) })
   })
 
   // If a signal stopped the program, it exits by that signal once main has returned.

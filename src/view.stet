@@ -3,18 +3,50 @@ import extra/term_ui as ui
 import extra/tui { Style }
 import ./app { App }
 import ./feed { Feed }
+import ./history { History }
 import ./network { Network }
+import ./words
 
 const open_style = Style { color: :red, bold: true }
 const warning_style = Style { color: :yellow }
 
+const port_columns = [
+  ui.TableColumn { title: "Port" },
+  ui.TableColumn { title: "Open", width: :fit, align: :right },
+]
+
+const episode_columns = [
+  ui.TableColumn { title: "Start (UTC)" },
+  ui.TableColumn { title: "Length", width: :fit, align: :right },
+  ui.TableColumn { title: "Frames", width: :fit, align: :right },
+]
+
 // This runs several times for each key, so it changes the state only in a handler.
-pub fn show(app: App) {
+pub fn show(edit app: App) {
   header(app.network)
-  ui.spacer()
+  if app.selection is none {
+    ui.panel("Ports", height: :fill, () => ui.label("No port has any errors."))
+  } else {
+    ui.row(height: :fill, () => {
+      port_list(edit app)
+      episode_list(edit app)
+    })
+  }
+
   feed_warnings(app.feed)
+  next_port_keys(edit app)
   if ui.is_pressed(:char('q'), help: "quit") { ui.quit() }
   ui.key_help()
+}
+
+fn next_port_keys(edit app: App) {
+  if app.selection is none { return }
+  row = app.port_row()
+  if ui.is_pressed(:char('n'), help: "next") and row + 1 < app.network.names.size {
+    app.select_port(row + 1)
+  }
+
+  if ui.is_pressed(:char('p'), help: "prev") and row > 0 { app.select_port(row - 1) }
 }
 
 fn header(network: Network) {
@@ -25,6 +57,48 @@ fn header(network: Network) {
     frames = network.frame_count().with_noun("frame", "frames")
     ui.label("{ports}  {frames}  gap {network.gap}ms", style: ui.theme().muted)
   })
+}
+
+fn port_list(edit app: App) {
+  ui.panel("Ports", width: :percent(35), () => {
+    (names, was) = (app.network.names[..], app.port_row())
+    chosen = ui.table_list("ports", port_columns, names.size, was, (row, column) => {
+      port_cell(names[row], app.network.ports[names[row]], column)
+    })
+
+    if chosen != was { app.select_port(chosen) }
+    if ui.is_pressed(:enter, help: "episodes") or ui.is_pressed(:right) { ui.focus("episodes") }
+  })
+}
+
+fn port_cell(name: Str, port: History, column: Size) {
+  match column {
+    0 => ui.label(name)
+    else => ui.label(port.timeline.size.with_commas(), align: :right)
+  }
+}
+
+fn episode_list(edit app: App) {
+  title = "Episodes of {app.selection?.port_name else return}"
+  ui.panel(title, width: :fill, () => {
+    port = app.port() else return
+    was = app.episode_row()
+    chosen = ui.table_list("episodes", episode_columns, port.timeline.size, was, (row, column) => {
+      episode_cell(port, row, column)
+    })
+
+    if chosen != was { app.select_episode(chosen) }
+    if ui.is_pressed(:escape, help: "ports") or ui.is_pressed(:left) { ui.focus("ports") }
+  })
+}
+
+fn episode_cell(port: History, row: Size, column: Size) {
+  episode = port.episode(row)
+  match column {
+    0 => ui.label(words.timestamp(episode.first))
+    1 => ui.label(words.length(episode.last - episode.first), align: :right)
+    else => ui.label(port.members(row).size.with_commas(), align: :right)
+  }
 }
 
 fn feed_warnings(feed: Feed) {

@@ -1,5 +1,11 @@
 // A Session runs the view with no terminal.
 
+const up = "\x1b[A"
+const down = "\x1b[B"
+const right = "\x1b[C"
+const left = "\x1b[D"
+const escape = "\x1b"
+
 type Desk { app: App, session: ui.Session }
 
 fn Desk.new(capture: Str) -> Desk {
@@ -14,7 +20,17 @@ fn Desk.receive(edit self, lines: Str) {
 }
 
 fn Desk.render(edit self) -> tui.Frame {
-  @session.render((edit provider) => with ui.View = edit provider { show(@app) })
+  @session.render((edit provider) => with ui.View = edit provider { show(edit @app) })
+}
+
+fn Desk.press(edit self, keys: Str) {
+  @session.send_keys(keys, uses_alt: false)
+  _ = @render()
+}
+
+// Returns the selected row of the list that has the focus, with single spaces between its cells.
+fn Desk.selected(edit self) -> Text {
+  ui.highlighted_text(@render()).words().map(word => Text(word)).join(" ")
 }
 
 fn Desk.shows(edit self, text: Str) -> Bool { @render().text().contains(text) }
@@ -36,4 +52,40 @@ test "bad lines are counted, and the first is explained" {
   var desk = Desk.new("# comment\n1 eth0 crc\nnoon eth0 crc\n2 eth0\n3 eth0 crc")
   expect desk.shows("2 frames")
   expect desk.shows("Skipped 2 bad lines. Line 3: the time isn't milliseconds or RFC 3339")
+}
+
+test "an empty capture says so, whatever is pressed" {
+  var desk = Desk.new("")
+  desk.press("np\r{down}")
+  expect desk.shows("No port has any errors.") and desk.shows("0 open")
+}
+
+test "the arrows move between ports and episodes" {
+  var desk = Desk.new(sample)
+  expect desk.selected() == "eth10 3"
+  desk.press(each("\r", "\t", right))
+  expect desk.selected() == "1970-01-01 00:00:00.000 1.000s 2"
+  desk.press(down)
+  expect desk.selected() == "1970-01-01 00:00:02.001 0ms 1"
+  desk.press(each(escape, "\t", left))
+  desk.press(up)
+  expect desk.selected() == "eth2 1" and desk.shows("Episodes of eth2")
+}
+
+test "n and p change the port from either list, and stop at the ends" {
+  var desk = Desk.new(sample)
+  desk.press(each("", right))
+  desk.press("pp")
+  expect desk.shows("Episodes of eth2")
+  desk.press("nn")
+  expect desk.shows("Episodes of eth10")
+}
+
+test "the selection stays on its episode as ports and episodes appear and join" {
+  var desk = Desk.new(sample)
+  desk.press("{right}{down}")
+  desk.receive("5 eth1 crc\n-5000 eth10 crc")
+  expect desk.shows("Episodes of eth10") and desk.selected() == "1970-01-01 00:00:02.001 0ms 1"
+  desk.receive("1500 eth10 crc")
+  expect desk.selected() == "1970-01-01 00:00:00.000 2.001s 4"
 }
