@@ -36,13 +36,20 @@ pub fn App.episode_row(self) -> Size {
   @network.ports[selection.port_name].position_at(selection.at)
 }
 
-// Selects a port, and its first episode.
+// Selects a port, and its first open episode if it has one.
 pub fn App.select_port(edit self, row: Size) {
   port_name = @network.names[row]
-  @selection = Selection { port_name, at: @network.ports[port_name].episode(0).first }
+  port = @network.ports[port_name]
+  first_open = port.timeline.find_where(id => not port.episodes.at(id).is_acknowledged)
+  @selection = Selection { port_name, at: port.episode(first_open else 0).first }
 }
 
 pub fn App.select_episode(edit self, row: Size) {
   edit selection = @selection else return
   selection.at = @network.ports[selection.port_name].episode(row).first
+}
+
+pub fn App.acknowledge(edit self) {
+  selection = @selection else return
+  @network.acknowledge(selection.port_name, @episode_row())
 }

@@ -6,7 +6,7 @@ import ./frame { Frame, Millis }
 pub type QuietGap = Int where 0 <= it
 
 // `first` and `last` are the times of its earliest and latest frames.
-pub data Episode { first: Millis, last: Millis }
+pub data Episode { first: Millis, last: Millis, is_acknowledged: Bool = false }
 
 pub type History {
   pub readonly gap: QuietGap,
@@ -15,9 +15,12 @@ pub type History {
   pub readonly grouping: Groups<Episode, Frame> = Groups.new(),
   // The episodes, from the earliest to the latest.
   pub readonly timeline: List<Id<Episode>> = [],
+  pub readonly acknowledged_count: Size = 0,
 }
 
 pub fn History.new(gap: QuietGap) -> History { History { gap } }
+
+pub fn History.open_count(self) -> Int { @timeline.size - @acknowledged_count }
 
 // Returns the episode at this position in the timeline.
 pub fn History.episode(self, position: Size) -> read Episode { @episodes.at(@timeline[position]) }
@@ -33,7 +36,14 @@ pub fn History.position_at(self, at: Millis) -> Size {
   @timeline.partition_point(id => at - @episodes.at(id).last > @gap)
 }
 
-// Adds a frame, which may be earlier than those that are here.
+pub fn History.acknowledge(edit self, position: Size) {
+  edit episode = @episodes.at(@timeline[position])
+  if episode.is_acknowledged { return }
+  episode.is_acknowledged = true
+  @acknowledged_count += 1
+}
+
+// Adds a frame, which may be earlier than those that are here. Its episode is then open.
 pub fn History.add(edit self, take frame: Frame) {
   position = @position_at(frame.at)
   if not @is_reached_from(position, frame.at) {
@@ -59,6 +69,7 @@ fn History.start_episode(edit self, position: Size, take frame: Frame) {
 fn History.extend_episode(edit self, position: Size, take frame: Frame) {
   id = @timeline[position]
   episode = @episodes.at(id)
+  if episode.is_acknowledged { @acknowledged_count -= 1 }
   @episodes.at(id) = Episode {
     first: min(episode.first, frame.at),
     last: max(episode.last, frame.at),
@@ -71,6 +82,8 @@ fn History.extend_episode(edit self, position: Size, take frame: Frame) {
 fn History.join_episodes(edit self, position: Size, take frame: Frame) {
   (earlier, later) = (@timeline[position], @timeline[position + 1])
   joined = Episode { first: @episodes.at(earlier).first, last: @episodes.at(later).last }
+  if @episodes.at(earlier).is_acknowledged { @acknowledged_count -= 1 }
+  if @episodes.at(later).is_acknowledged { @acknowledged_count -= 1 }
 
   // Moving the smaller one's frames keeps a long run of joins from taking quadratic time.
   is_earlier_larger = @grouping.members_of(earlier).size >= @grouping.members_of(later).size

@@ -58,3 +58,22 @@ test "frames in any order are grouped as if they were sorted" (
   times = drawn.map(at => Millis(at))
   expect history_of(gap, times).times() == split_at_gaps(gap, times)
 }
+
+fn History.marks(self) -> List<Bool> { @timeline.map(id => @episodes.at(id).is_acknowledged) }
+
+test "acknowledging twice counts once" {
+  var history = history_of(10, [0, 20])
+  history.acknowledge(1)
+  history.acknowledge(1)
+  expect history.marks() == [false, true]
+  expect history.acknowledged_count == 1 and history.open_count() == 1
+}
+
+test "a new frame reopens its own episode, and no other" {
+  var history = history_of(10, [0, 20, 60])
+  for position in 0..3 { history.acknowledge(position) }
+  (at, marks): (Millis, List<Bool>) =
+    each((20, [true, false, true]), (10, [false, true]), (40, [true, true, false, true]))
+  history.add(Frame { at, kind: "crc" })
+  expect history.marks() == marks and history.open_count() == 1
+}

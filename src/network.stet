@@ -20,6 +20,11 @@ pub fn Network.add(edit self, name: Str, take frame: Frame) {
   @ports[name].add(frame)
 }
 
+// Acknowledges the episode at this position in the port's timeline.
+pub fn Network.acknowledge(edit self, name: Str, position: Size) {
+  @ports[name].acknowledge(position)
+}
+
 // Returns where this name is in `names`, or where it would go.
 pub fn Network.position_of(self, name: Str) -> Size {
   key = (sort_key(name), name)
@@ -28,7 +33,11 @@ pub fn Network.position_of(self, name: Str) -> Size {
 
 pub fn Network.frame_count(self) -> Int { @ports.map((_, port) => port.frames.size()).sum() }
 
-pub fn Network.episode_count(self) -> Int { @ports.map((_, port) => port.timeline.size).sum() }
+pub fn Network.open_count(self) -> Int { @ports.map((_, port) => port.open_count()).sum() }
+
+pub fn Network.acknowledged_count(self) -> Int {
+  @ports.map((_, port) => port.acknowledged_count).sum()
+}
 
 // Sorts names as a technician would: without regard to case, and with eth2 before eth10.
 fn sort_key(name: Str) -> List<u8> {

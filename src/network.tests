@@ -6,7 +6,7 @@ test "one port's frames don't fill another's silence" {
   network.report("b", 10)
   network.report("a", 20)
   expect network.ports["a"].timeline.size == 2 and network.ports["b"].timeline.size == 1
-  expect network.episode_count() == 3 and network.frame_count() == 3
+  expect network.open_count() == 3 and network.frame_count() == 3
 }
 
 test "ports are listed by name, with numbers in order" {

@@ -3,19 +3,22 @@ import extra/term_ui as ui
 import extra/tui { Style }
 import ./app { App }
 import ./feed { Feed }
-import ./history { History }
+import ./history { Episode, History }
 import ./network { Network }
 import ./words
 
 const open_style = Style { color: :red, bold: true }
+const acknowledged_style = Style { color: :green }
 const warning_style = Style { color: :yellow }
 
 const port_columns = [
   ui.TableColumn { title: "Port" },
   ui.TableColumn { title: "Open", width: :fit, align: :right },
+  ui.TableColumn { title: "Ack", width: :fit, align: :right },
 ]
 
 const episode_columns = [
+  ui.TableColumn { title: "State", width: :fit },
   ui.TableColumn { title: "Start (UTC)" },
   ui.TableColumn { title: "Length", width: :fit, align: :right },
   ui.TableColumn { title: "Frames", width: :fit, align: :right },
@@ -51,7 +54,8 @@ fn next_port_keys(edit app: App) {
 
 fn header(network: Network) {
   ui.row(gap: 2, () => {
-    ui.label("{network.episode_count().with_commas()} open", style: open_style)
+    ui.label("{network.open_count().with_commas()} open", style: open_style)
+    ui.label("{network.acknowledged_count().with_commas()} acknowledged", style: acknowledged_style)
     ui.spacer()
     ports = network.names.size.with_noun("port", "ports")
     frames = network.frame_count().with_noun("frame", "frames")
@@ -74,7 +78,8 @@ fn port_list(edit app: App) {
 fn port_cell(name: Str, port: History, column: Size) {
   match column {
     0 => ui.label(name)
-    else => ui.label(port.timeline.size.with_commas(), align: :right)
+    1 => ui.label(port.open_count().with_commas(), align: :right)
+    else => ui.label(port.acknowledged_count.with_commas(), align: :right)
   }
 }
 
@@ -88,6 +93,7 @@ fn episode_list(edit app: App) {
     })
 
     if chosen != was { app.select_episode(chosen) }
+    if ui.is_pressed(:char('a'), help: "ack") { app.acknowledge() }
     if ui.is_pressed(:escape, help: "ports") or ui.is_pressed(:left) { ui.focus("ports") }
   })
 }
@@ -95,9 +101,18 @@ fn episode_list(edit app: App) {
 fn episode_cell(port: History, row: Size, column: Size) {
   episode = port.episode(row)
   match column {
-    0 => ui.label(words.timestamp(episode.first))
-    1 => ui.label(words.length(episode.last - episode.first), align: :right)
+    0 => state_label(episode)
+    1 => ui.label(words.timestamp(episode.first))
+    2 => ui.label(words.length(episode.last - episode.first), align: :right)
     else => ui.label(port.members(row).size.with_commas(), align: :right)
+  }
+}
+
+fn state_label(episode: Episode) {
+  if episode.is_acknowledged {
+    ui.label("ack", style: acknowledged_style)
+  } else {
+    ui.label("open", style: open_style)
   }
 }
 

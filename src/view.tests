@@ -62,14 +62,14 @@ test "an empty capture says so, whatever is pressed" {
 
 test "the arrows move between ports and episodes" {
   var desk = Desk.new(sample)
-  expect desk.selected() == "eth10 3"
+  expect desk.selected() == "eth10 3 0"
   desk.press(each("\r", "\t", right))
-  expect desk.selected() == "1970-01-01 00:00:00.000 1.000s 2"
+  expect desk.selected() == "open 1970-01-01 00:00:00.000 1.000s 2"
   desk.press(down)
-  expect desk.selected() == "1970-01-01 00:00:02.001 0ms 1"
+  expect desk.selected() == "open 1970-01-01 00:00:02.001 0ms 1"
   desk.press(each(escape, "\t", left))
   desk.press(up)
-  expect desk.selected() == "eth2 1" and desk.shows("Episodes of eth2")
+  expect desk.selected() == "eth2 1 0" and desk.shows("Episodes of eth2")
 }
 
 test "n and p change the port from either list, and stop at the ends" {
@@ -85,7 +85,28 @@ test "the selection stays on its episode as ports and episodes appear and join" 
   var desk = Desk.new(sample)
   desk.press("{right}{down}")
   desk.receive("5 eth1 crc\n-5000 eth10 crc")
-  expect desk.shows("Episodes of eth10") and desk.selected() == "1970-01-01 00:00:02.001 0ms 1"
+  expect desk.shows("Episodes of eth10") and desk.selected() == "open 1970-01-01 00:00:02.001 0ms 1"
   desk.receive("1500 eth10 crc")
-  expect desk.selected() == "1970-01-01 00:00:00.000 2.001s 4"
+  expect desk.selected() == "open 1970-01-01 00:00:00.000 2.001s 4"
+}
+
+test "a acknowledges the selected episode, until it gets another frame" {
+  var desk = Desk.new(sample)
+  desk.press("{right}{down}aa")
+  expect desk.shows("3 open  1 acknowledged")
+  expect desk.selected() == "ack 1970-01-01 00:00:02.001 0ms 1"
+  desk.receive("2500 eth10 crc")
+  expect desk.shows("4 open  0 acknowledged")
+}
+
+test "a does nothing in the list of ports" {
+  var desk = Desk.new(sample)
+  desk.press("a")
+  expect desk.shows("4 open  0 acknowledged")
+}
+
+test "a port starts at its first open episode" {
+  var desk = Desk.new(sample)
+  desk.press("{right}apn")
+  expect desk.selected() == "open 1970-01-01 00:00:02.001 0ms 1"
 }
