@@ -2,6 +2,7 @@
 import ./feed { Feed }
 import ./frame { Millis }
 import ./history { History, QuietGap }
+import ./listing { Listing }
 import ./network { Network }
 
 // A port, and a time within one of its episodes. Unlike a row's number, these mean the same
@@ -13,14 +14,22 @@ pub type App {
   pub readonly feed: Feed = Feed.new(),
   // This is none only while there are no ports.
   pub readonly selection: Selection? = none,
+  // The selected episode's frames, while it's opened.
+  pub readonly listing: Listing? = none,
 }
 
 pub fn App.new(gap: QuietGap) -> App { App { network: Network.new(gap) } }
 
-pub fn App.receive(edit self, line: [u8]) {
-  report = @feed.read_line(line) else return
-  @network.add(report.port_name, report.frame)
-  if @selection is none { @select_port(0) }
+pub fn App.receive(edit self, lines: [List<u8>]) {
+  for line in lines {
+    if @feed.read_line(line) is some(report) { @network.add(report.port_name, report.frame) }
+  }
+
+  if @selection is none and not @network.names.is_empty() { @select_port(0) }
+  row = @episode_row()
+  if @selection is some(selection) and edit @listing is some(listing) {
+    listing.catch_up(@network.ports[selection.port_name], row)
+  }
 }
 
 // Returns the selected port's history.
@@ -38,6 +47,7 @@ pub fn App.episode_row(self) -> Size {
 
 // Selects a port, and its first open episode if it has one.
 pub fn App.select_port(edit self, row: Size) {
+  @close_episode()
   port_name = @network.names[row]
   port = @network.ports[port_name]
   first_open = port.timeline.find_where(id => not port.episodes.at(id).is_acknowledged)
@@ -45,6 +55,7 @@ pub fn App.select_port(edit self, row: Size) {
 }
 
 pub fn App.select_episode(edit self, row: Size) {
+  @close_episode()
   edit selection = @selection else return
   selection.at = @network.ports[selection.port_name].episode(row).first
 }
@@ -52,4 +63,12 @@ pub fn App.select_episode(edit self, row: Size) {
 pub fn App.acknowledge(edit self) {
   selection = @selection else return
   @network.acknowledge(selection.port_name, @episode_row())
+}
+
+pub fn App.open_episode(edit self) { @listing = Listing.new(@port() else return, @episode_row()) }
+
+pub fn App.close_episode(edit self) { @listing = none }
+
+pub fn App.select_frame(edit self, row: Size) {
+  if edit @listing is some(listing) { listing.select(row) }
 }

@@ -36,7 +36,7 @@ fn run_on_screen(edit app: App) -> ui.Ending {
 fn main() -> u8 {
   options = cli.read<Options>("episodes") catch e { return cli.report(e) }
   var app = App.new(options.gap)
-  io.reader(options.file.path()).each_line(line => app.receive(line)) catch e {
+  io.reader(options.file.path()).each_line(line => app.receive([line])) catch e {
     return io.report(1, "episodes: {e}")
   }
 

@@ -4,6 +4,7 @@ import extra/tui { Style }
 import ./app { App }
 import ./feed { Feed }
 import ./history { Episode, History }
+import ./listing { Listing }
 import ./network { Network }
 import ./words
 
@@ -24,26 +25,35 @@ const episode_columns = [
   ui.TableColumn { title: "Frames", width: :fit, align: :right },
 ]
 
+const frame_columns = [
+  ui.TableColumn { title: "Time (UTC)", width: :fit },
+  ui.TableColumn { title: "Gap", width: :fit, align: :right },
+  ui.TableColumn { title: "Kind", width: :at_most(16) },
+  ui.TableColumn { title: "Detail" },
+]
+
 // This runs several times for each key, so it changes the state only in a handler.
 pub fn show(edit app: App) {
   header(app.network)
   if app.selection is none {
     ui.panel("Ports", height: :fill, () => ui.label("No port has any errors."))
+  } else if app.listing is not none {
+    frame_list(edit app)
   } else {
     ui.row(height: :fill, () => {
       port_list(edit app)
       episode_list(edit app)
     })
+
+    next_port_keys(edit app)
   }
 
   feed_warnings(app.feed)
-  next_port_keys(edit app)
   if ui.is_pressed(:char('q'), help: "quit") { ui.quit() }
   ui.key_help()
 }
 
 fn next_port_keys(edit app: App) {
-  if app.selection is none { return }
   row = app.port_row()
   if ui.is_pressed(:char('n'), help: "next") and row + 1 < app.network.names.size {
     app.select_port(row + 1)
@@ -93,6 +103,7 @@ fn episode_list(edit app: App) {
     })
 
     if chosen != was { app.select_episode(chosen) }
+    if ui.is_pressed(:enter, help: "frames") or ui.is_pressed(:right) { app.open_episode() }
     if ui.is_pressed(:char('a'), help: "ack") { app.acknowledge() }
     if ui.is_pressed(:escape, help: "ports") or ui.is_pressed(:left) { ui.focus("ports") }
   })
@@ -105,6 +116,55 @@ fn episode_cell(port: History, row: Size, column: Size) {
     1 => ui.label(words.timestamp(episode.first))
     2 => ui.label(words.length(episode.last - episode.first), align: :right)
     else => ui.label(port.members(row).size.with_commas(), align: :right)
+  }
+}
+
+fn frame_list(edit app: App) {
+  title = "Episode of {app.selection?.port_name else return}"
+  ui.panel(title, height: :fill, () => {
+    port = app.port() else return
+    listing = app.listing else return
+    episode_summary(port.episode(app.episode_row()), listing)
+    was = listing.selected_row(port)
+    chosen = ui.table_list("frames", frame_columns, listing.frames.size, was, (row, column) => {
+      frame_cell(port, listing, row, column)
+    })
+
+    // The table cuts a long detail short.
+    ui.separator()
+    selected = port.frames.at(listing.frames[was])
+    ui.column(height: :at_most(4), () => ui.text("{selected.kind} {selected.detail}"))
+
+    if chosen != was { app.select_frame(chosen) }
+    if ui.is_pressed(:char('a'), help: "ack") { app.acknowledge() }
+    if ui.is_pressed(:escape, help: "episodes") or ui.is_pressed(:left) {
+      app.close_episode()
+      ui.focus("episodes")
+    }
+  })
+}
+
+fn episode_summary(episode: Episode, listing: Listing) {
+  frames = listing.frames.size.with_noun("frame", "frames")
+  commonest = listing.kind_counts.entry_list().sorted_by(entry => (-entry.value, entry.key[..]))
+  kinds = commonest.map(entry => "{entry.value.with_commas()} {entry.key}").join(", ")
+  ui.row(gap: 2, () => {
+    state_label(episode)
+    ui.label("{frames} in {words.length(episode.last - episode.first)}: {kinds}", width: :fill)
+  })
+}
+
+fn frame_cell(port: History, listing: Listing, row: Size, column: Size) {
+  shown = port.frames.at(listing.frames[row])
+  match column {
+    0 => ui.label(words.timestamp(shown.at))
+    1 if row == 0 => ui.label("")
+    1 => {
+      previous = port.frames.at(listing.frames[row - 1])
+      ui.label("+{words.length(shown.at - previous.at)}", align: :right)
+    }
+    2 => ui.label(shown.kind)
+    else => ui.label(shown.detail)
   }
 }
 

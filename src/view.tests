@@ -15,7 +15,7 @@ fn Desk.new(capture: Str) -> Desk {
 }
 
 fn Desk.receive(edit self, lines: Str) {
-  for line in lines.lines() { @app.receive(line) }
+  @app.receive(lines.lines().map(line => copy line.bytes))
   _ = @render()
 }
 
@@ -62,6 +62,8 @@ test "an empty capture says so, whatever is pressed" {
 
 test "the arrows move between ports and episodes" {
   var desk = Desk.new(sample)
+  expect desk.selected() == "eth2 1 0"
+  desk.press(down)
   expect desk.selected() == "eth10 3 0"
   desk.press(each("\r", "\t", right))
   expect desk.selected() == "open 1970-01-01 00:00:00.000 1.000s 2"
@@ -83,7 +85,7 @@ test "n and p change the port from either list, and stop at the ends" {
 
 test "the selection stays on its episode as ports and episodes appear and join" {
   var desk = Desk.new(sample)
-  desk.press("{right}{down}")
+  desk.press("n{right}{down}")
   desk.receive("5 eth1 crc\n-5000 eth10 crc")
   expect desk.shows("Episodes of eth10") and desk.selected() == "open 1970-01-01 00:00:02.001 0ms 1"
   desk.receive("1500 eth10 crc")
@@ -92,7 +94,7 @@ test "the selection stays on its episode as ports and episodes appear and join" 
 
 test "a acknowledges the selected episode, until it gets another frame" {
   var desk = Desk.new(sample)
-  desk.press("{right}{down}aa")
+  desk.press("n{right}{down}aa")
   expect desk.shows("3 open  1 acknowledged")
   expect desk.selected() == "ack 1970-01-01 00:00:02.001 0ms 1"
   desk.receive("2500 eth10 crc")
@@ -107,6 +109,31 @@ test "a does nothing in the list of ports" {
 
 test "a port starts at its first open episode" {
   var desk = Desk.new(sample)
-  desk.press("{right}apn")
+  desk.press("n{right}apn")
   expect desk.selected() == "open 1970-01-01 00:00:02.001 0ms 1"
+}
+
+test "Enter opens an episode, and Escape goes back to it" {
+  var desk = Desk.new(sample)
+  desk.press("n\r\r{down}")
+  expect desk.shows("open  2 frames in 1.000s: 2 crc")
+  expect desk.selected() == "1970-01-01 00:00:01.000 +1.000s crc len=64"
+  desk.press("a")
+  expect desk.shows("ack  2 frames")
+  desk.press(each(escape, left))
+  expect desk.selected() == "ack 1970-01-01 00:00:00.000 1.000s 2"
+}
+
+test "an opened episode shows the frames that it gains" {
+  var desk = Desk.new(sample)
+  desk.press("n\r{down}\r")
+  desk.receive("1500 eth10 runt")
+  expect desk.shows("4 frames in 2.001s: 2 crc, 1 framing, 1 runt")
+  expect desk.selected() == "1970-01-01 00:00:02.001 +501ms framing"
+}
+
+test "a capture can't send control characters to the terminal" {
+  var desk = Desk.new("1 e\x1b[2J k\x07 d\x1b]0;title")
+  desk.press(each("", "\r\r"))
+  expect desk.shows("of e?[2J") and not desk.shows(escape) and not desk.shows("\x07")
 }
