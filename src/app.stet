@@ -16,6 +16,7 @@ pub type App {
   pub readonly selection: Selection? = none,
   // The selected episode's frames, while it's opened.
   pub readonly listing: Listing? = none,
+  pub is_confirming_removal: Bool = false,
 }
 
 pub fn App.new(gap: QuietGap) -> App { App { network: Network.new(gap) } }
@@ -63,6 +64,15 @@ pub fn App.select_episode(edit self, row: Size) {
 pub fn App.acknowledge(edit self) {
   selection = @selection else return
   @network.acknowledge(selection.port_name, @episode_row())
+}
+
+// Removes the selected port, and selects its neighbor.
+pub fn App.remove_port(edit self) {
+  row = @port_row()
+  selection = @selection.take() else return
+  @close_episode()
+  @network.remove(selection.port_name)
+  if not @network.names.is_empty() { @select_port(min(row, @network.names.size - 1)) }
 }
 
 pub fn App.open_episode(edit self) { @listing = Listing.new(@port() else return, @episode_row()) }

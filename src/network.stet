@@ -25,6 +25,12 @@ pub fn Network.acknowledge(edit self, name: Str, position: Size) {
   @ports[name].acknowledge(position)
 }
 
+// Removes a port, with its episodes and their frames.
+pub fn Network.remove(edit self, name: Str) {
+  _ = @ports.swap_remove(name)
+  @names.retain(other => other != name)
+}
+
 // Returns where this name is in `names`, or where it would go.
 pub fn Network.position_of(self, name: Str) -> Size {
   key = (sort_key(name), name)

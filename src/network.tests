@@ -24,3 +24,18 @@ test "every name is found where it's listed" (names: List<Text>) {
   expect network.names.size == Set.of(names).size
   for name in names { expect network.names[network.position_of(name)] == name }
 }
+
+test "a removed port's counts go with it, and it starts afresh if it reports again" {
+  var network = Network.new(10)
+  for name in ["a", "b"] {
+    network.report(name, 0)
+    network.report(name, 50)
+    network.acknowledge(name, 0)
+  }
+
+  network.remove("a")
+  expect network.names == ["b"] and network.frame_count() == 2
+  expect network.open_count() == 1 and network.acknowledged_count() == 1
+  network.report("a", 51)
+  expect network.names == ["a", "b"] and network.ports["a"].frames.size() == 1
+}

@@ -45,21 +45,23 @@ pub fn show(edit app: App) {
       episode_list(edit app)
     })
 
-    next_port_keys(edit app)
+    port_keys(edit app)
   }
 
   feed_warnings(app.feed)
   if ui.is_pressed(:char('q'), help: "quit") { ui.quit() }
   ui.key_help()
+  if app.is_confirming_removal { removal_dialog(edit app) }
 }
 
-fn next_port_keys(edit app: App) {
+fn port_keys(edit app: App) {
   row = app.port_row()
   if ui.is_pressed(:char('n'), help: "next") and row + 1 < app.network.names.size {
     app.select_port(row + 1)
   }
 
   if ui.is_pressed(:char('p'), help: "prev") and row > 0 { app.select_port(row - 1) }
+  if ui.is_pressed(:char('d'), help: "remove") { app.is_confirming_removal = true }
 }
 
 fn header(network: Network) {
@@ -181,4 +183,23 @@ fn feed_warnings(feed: Feed) {
     count = feed.bad_line_count.with_noun("bad line", "bad lines")
     ui.label("Skipped {count}. Line {bad.number}: {bad.problem.message}", style: warning_style)
   }
+}
+
+fn removal_dialog(edit app: App) {
+  ui.dialog("remove", "Remove this port?", () => {
+    ui.text(app.selection?.port_name else return, style: Style { bold: true })
+    port = app.port() else return
+    episodes = port.timeline.size.with_noun("episode", "episodes")
+    ui.text("Its {episodes} and {port.frames.size().with_noun("frame", "frames")} go with it.")
+    if ui.is_pressed(:char('y'), help: "remove") {
+      app.remove_port()
+      app.is_confirming_removal = false
+    }
+
+    if ui.is_pressed(:char('n'), help: "keep") or ui.is_pressed(:escape) {
+      app.is_confirming_removal = false
+    }
+
+    ui.key_help()
+  })
 }

@@ -137,3 +137,29 @@ test "a capture can't send control characters to the terminal" {
   desk.press(each("", "\r\r"))
   expect desk.shows("of e?[2J") and not desk.shows(escape) and not desk.shows("\x07")
 }
+
+test "d asks before it removes a port" {
+  var desk = Desk.new(sample)
+  desk.press("n{right}ad")
+  expect desk.shows("Its 3 episodes and 4 frames go with it.")
+  desk.press(each("n", escape))
+  expect desk.shows("3 open  1 acknowledged") and not desk.shows("Remove this port?")
+  desk.press("dy")
+  expect desk.shows("1 open  0 acknowledged") and desk.shows("Episodes of eth2")
+}
+
+test "the port that was asked about is removed, even if another has taken its row" {
+  var desk = Desk.new(sample)
+  desk.press("d")
+  desk.receive("5 eth1 crc")
+  desk.press("y")
+  expect desk.app.network.names == ["eth1", "eth10"] and desk.shows("Episodes of eth10")
+}
+
+test "the last port can be removed, and the next to report is selected" {
+  var desk = Desk.new(sample)
+  desk.press("dydy")
+  expect desk.shows("No port has any errors.") and desk.shows("0 open  0 acknowledged")
+  desk.receive("5 eth2 crc")
+  expect desk.selected() == "eth2 1 0"
+}
