@@ -2,6 +2,7 @@
 import ./feed { Feed }
 import ./frame { Millis }
 import ./history { History, QuietGap }
+import ./jump { Search }
 import ./listing { Listing }
 import ./network { Network }
 
@@ -17,6 +18,7 @@ pub type App {
   // The selected episode's frames, while it's opened.
   pub readonly listing: Listing? = none,
   pub is_confirming_removal: Bool = false,
+  pub search: Search? = none,
 }
 
 pub fn App.new(gap: QuietGap) -> App { App { network: Network.new(gap) } }

@@ -4,6 +4,7 @@ import extra/tui { Style }
 import ./app { App }
 import ./feed { Feed }
 import ./history { Episode, History }
+import ./jump
 import ./listing { Listing }
 import ./network { Network }
 import ./words
@@ -52,6 +53,7 @@ pub fn show(edit app: App) {
   if ui.is_pressed(:char('q'), help: "quit") { ui.quit() }
   ui.key_help()
   if app.is_confirming_removal { removal_dialog(edit app) }
+  jump_dialog(edit app)
 }
 
 fn port_keys(edit app: App) {
@@ -61,6 +63,7 @@ fn port_keys(edit app: App) {
   }
 
   if ui.is_pressed(:char('p'), help: "prev") and row > 0 { app.select_port(row - 1) }
+  if ui.is_pressed(:char('/'), help: "jump") { app.search = jump.Search {} }
   if ui.is_pressed(:char('d'), help: "remove") { app.is_confirming_removal = true }
 }
 
@@ -202,4 +205,15 @@ fn removal_dialog(edit app: App) {
 
     ui.key_help()
   })
+}
+
+fn jump_dialog(edit app: App) {
+  edit search = app.search else return
+  match jump.dialog(edit search, app.network.names) {
+    :searching => return
+    :canceled => {}
+    :found(name) => app.select_port(app.network.position_of(name))
+  }
+
+  app.search = none
 }

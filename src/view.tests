@@ -163,3 +163,39 @@ test "the last port can be removed, and the next to report is selected" {
   desk.receive("5 eth2 crc")
   expect desk.selected() == "eth2 1 0"
 }
+
+const switch = """
+  0 core-Gi1/0/1 crc
+  0 edge-Gi1/0/7 crc
+  0 edge-Gi1/0/17 crc
+  0 uplink-qsfp crc
+  """
+
+test "/ jumps to a port by part of its name" {
+  var desk = Desk.new(switch)
+  (typed, name) = each(("qsfp", "uplink-qsfp"), ("ed017", "edge-Gi1/0/17"), ("0/7", "edge-Gi1/0/7"))
+  desk.press("/{typed}\r")
+  expect desk.selected() == "{name} 1 0" and not desk.session.has_quit()
+}
+
+test "the arrows choose among the matches, even as more arrive" {
+  var desk = Desk.new(switch)
+  desk.press("/edge{down}")
+  desk.receive("0 edge crc")
+  desk.press("\r")
+  expect desk.shows("Episodes of edge-Gi1/0/17")
+}
+
+test "typing more goes back to the best match" {
+  var desk = Desk.new(switch)
+  desk.press("/edg{down}e\r")
+  expect desk.shows("Episodes of edge-Gi1/0/7")
+}
+
+test "a search that finds nothing or is canceled leaves the selection alone" {
+  var desk = Desk.new(switch)
+  desk.press("/zz\r")
+  expect desk.shows("No port matches.")
+  desk.press("{escape}/up{escape}")
+  expect desk.selected() == "core-Gi1/0/1 1 0"
+}

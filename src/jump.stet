@@ -1,0 +1,35 @@
+// The dialog for jumping to a port by typing part of its name.
+import extra/fuzzy
+import extra/term_ui as ui
+import extra/tui { Style }
+
+// What has been typed, and the match that the arrows have chosen. Until they do, it's the best one.
+pub data Search { typed: Text = "", chosen: Text? = none }
+
+pub type Outcome = searching | canceled | found(Text)
+
+pub fn dialog(edit search: Search, names: [Text]) -> Outcome {
+  var outcome = Outcome.searching
+  ui.dialog("jump", "Jump to a port", () => {
+    is_entered = ui.text_input("name", edit search.typed, placeholder: "part of its name")
+    if ui.has_changed("typed", search.typed) { search.chosen = none }
+
+    matches = fuzzy.query(search.typed).best_match_indexes(names, names.size)
+    if matches.is_empty() {
+      ui.label("No port matches.", style: Style { color: :yellow })
+    } else {
+      was = matches.find_where(index => search.chosen == names[index]) else 0
+      row = ui.list("matches", matches.size, was, takes_focus: false, height: :fixed(8), at => {
+        ui.label(names[matches[at]])
+      })
+
+      if row != was { search.chosen = names[matches[row]] }
+      if is_entered { outcome = :found(names[matches[row]]) }
+    }
+
+    if ui.is_pressed(:escape, help: "cancel") { outcome = :canceled }
+    ui.key_help()
+  })
+
+  outcome
+}
