@@ -1,5 +1,5 @@
 // The console's state, and what the technician can do to it. It knows nothing about the screen.
-import ./feed { Feed }
+import ./feed { Feed, News }
 import ./frame { Millis }
 import ./history { History, QuietGap }
 import ./jump { Search }
@@ -23,9 +23,9 @@ pub type App {
 
 pub fn App.new(gap: QuietGap) -> App { App { network: Network.new(gap) } }
 
-pub fn App.receive(edit self, lines: [List<u8>]) {
-  for line in lines {
-    if @feed.read_line(line) is some(report) { @network.add(report.port_name, report.frame) }
+pub fn App.receive(edit self, batch: [News]) {
+  for news in batch {
+    if @feed.receive(news) is some(report) { @network.add(report.port_name, report.frame) }
   }
 
   if @selection is none and not @network.names.is_empty() { @select_port(0) }

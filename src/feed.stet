@@ -1,9 +1,15 @@
 // How far the input has been read, and which of its lines were no good.
 import ./frame { Problem, Report }
 
+// What the task that reads the input has to tell.
+pub type News = line(List<u8>) | ended | failed(Text)
+
+pub type State = reading | ended | failed(Text)
+
 pub data BadLine { number: Size, problem: Problem }
 
 pub type Feed {
+  pub readonly state: State = :reading,
   line_count: Size = 0,
   pub readonly bad_line_count: Size = 0,
   pub readonly first_bad_line: BadLine? = none,
@@ -11,8 +17,19 @@ pub type Feed {
 
 pub fn Feed.new() -> Feed { Feed {} }
 
-// Returns what the next line reports. A bad line is counted, and doesn't stop the feed.
-pub fn Feed.read_line(edit self, line: [u8]) -> Report? {
+// Returns the frame that the news reports, if any.
+pub fn Feed.receive(edit self, news: News) -> Report? {
+  match news {
+    :line(line) => return @read_line(line)
+    :ended => @state = :ended
+    :failed(reason) => @state = :failed(reason)
+  }
+
+  none
+}
+
+// A bad line is counted, and doesn't stop the feed.
+fn Feed.read_line(edit self, line: [u8]) -> Report? {
   @line_count += 1
   frame.parse(line) catch problem {
     @bad_line_count += 1

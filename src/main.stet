@@ -1,18 +1,22 @@
-// episodes [--gap MS] FILE
+// episodes [--gap MS] [FILE]
 //
-// Reads error frames, and shows them on the terminal until the user quits.
+// Reads error frames in one task, and shows them on the terminal in another, until the user quits.
 import cli
 import io
+import queue { Queue }
 import screen_io { ScreenIo }
+import tasks
 import terminal
 import extra/term_ui as ui
 import ./app { App }
+import ./feed { News }
 import ./history { QuietGap }
 import ./view
 
-// Shows each port's line errors as episodes. Each line of FILE is TIME PORT KIND [DETAIL].
+// Shows each port's line errors as episodes. It reads FILE, or else a live feed on standard input.
+// Each line is a frame: TIME PORT KIND [DETAIL].
 data Options {
-  file: cli.File,
+  file: cli.FileOrDash?,
   gap: QuietGap = 5000,  // start a new episode after a silence of more than MS milliseconds
 }
 
@@ -21,27 +25,83 @@ Options is cli.Cli { file as "FILE", gap as "-g --gap MS" }
 // How long the program has to finish after a signal such as SIGTERM.
 const time_to_stop = 5s
 
-// Takes over the terminal, runs the view until it ends, and then puts the terminal back.
-fn run_on_screen(edit app: App) -> ui.Ending {
+// The reader waits once it's this many lines ahead, so that a flood can't hold up the keys.
+const max_unread_lines = 20_000
+
+shared port Inbox = Queue<News> { handle }
+
+fn inbox(take request: queue.Request<News>) -> queue.Response<News> { Inbox.handle(request) }
+
+// Passes on each line, and then how the input ended. If reading failed, returns why. It only
+// returns once it's canceled, since the screen stays up after the input has ended.
+fn read_input(edit reader: io.Reader, arrival: tasks.Notify) -> io.Error? {
+  var failure: io.Error? = none
+  pass_on_lines(edit reader, arrival) catch e { failure = e }
+  if tasks.is_canceled() { return none }
+
+  _ = queue.put(inbox, if failure is some(e) { :failed("{e}") } else { :ended })
+  arrival.wake_all()
+  _ = tasks.sleep(forever)
+  failure
+}
+
+fn pass_on_lines(edit reader: io.Reader, arrival: tasks.Notify) {
+  while reader.read_line() is some(line) and queue.put(inbox, :line(line)) { arrival.wake_all() }
+}
+
+fn run_view(gap: QuietGap, arrival: tasks.Notify) -> ui.Ending {
+  var app = App.new(gap)
+
+  // `ui.run` would copy every frame of the capture at each key.
+  ui.run_without_undo(ui.Options { redraw_on: arrival }, (edit provider) => {
+    app.receive(queue.drain(inbox))
+    with ui.View = edit provider { view.show(edit app) }
+  })
+}
+
+// Takes over the terminal, runs the view beside `read`, and then puts the terminal back.
+fn run_on_screen(gap: QuietGap, read: fn(tasks.Notify) -> io.Error?) -> ui.Ending {
+  arrival = tasks.Notify.new()
+  var failure: io.Error? = none
   (ending, received) = terminal.full_screen(time_to_stop, screen => with ScreenIo = screen.io() {
-    // `ui.run` would copy every frame of the capture at each key.
-    ui.run_without_undo((edit provider) => with ui.View = edit provider { view.show(edit app) })
+    (read_failure, view_ending) = tasks.race(() => read(arrival), () => run_view(gap, arrival))
+    failure = read_failure
+    view_ending
   })
 
   // If a signal stopped the program, it exits by that signal once main has returned.
   if received is some(signal) { Signals.exit_with_signal(signal) }
+  if failure is some(e) { fail e }
   ending
+}
+
+fn run(capture: Path?, gap: QuietGap) -> ui.Ending {
+  with Inbox = Queue<News>.new(max_unread_lines) {
+    if capture is some(path) {
+      var reader = io.reader(path)
+      run_on_screen(gap, arrival => read_input(edit reader, arrival))
+    } else {
+      piped = terminal.take_over_input()
+      run_on_screen(gap, arrival => with Stdin = piped {
+        var reader = io.stdin()
+        read_input(edit reader, arrival)
+      })
+    }
+  }
 }
 
 fn main() -> u8 {
   options = cli.read<Options>("episodes") catch e { return cli.report(e) }
-  var app = App.new(options.gap)
-  io.reader(options.file.path()).each_line(line => app.receive([line])) catch e {
-    return io.report(1, "episodes: {e}")
+  capture = options.file?.path()
+  if capture is none and Terminal.is_terminal(:input) {
+    return cli.report(cli.invalid("episodes", "name a capture FILE, or pipe a feed in"))
   }
 
-  ending = run_on_screen(edit app) catch e {
-    return io.report(1, "episodes: can't use the terminal: {e}")
+  ending = run(capture, options.gap) catch e {
+    return match e {
+      io.Error(problem) => io.report(1, "episodes: {problem}")
+      else => io.report(1, "episodes: can't use the terminal: {e}")
+    }
   }
 
   match ending {

@@ -1,4 +1,5 @@
 // These tests run the real main on a fake terminal. Time is simulated, so waiting takes no time.
+import exec { FakeExec, FakeStreams, Script, Scripts }
 import sockets { FakeSignals }
 import system { FakeDisk, FakeEnv, FakeLog, FakeStdin, FakeStdout }
 import unix { FakeTerminal }
@@ -11,6 +12,8 @@ fn disk_with_capture() -> FakeDisk {
 }
 
 with Env = FakeEnv { vars: Map(), arguments: ["errors.log"] },
+  Exec, Scripts = FakeExec.new(),
+  Net = FakeStreams.new(),
   Fs, Disk = disk_with_capture(),
   Log = FakeLog.new(),
   Signals = FakeSignals.new(),
@@ -67,5 +70,47 @@ test "--gap sets the quiet gap, which is otherwise five seconds" {
 test "a gap that isn't a count of milliseconds is refused" {
   run_as_written()
   Env.arguments.push(each("--gap=-1", "--gap=soon"))
+  expect main() == 2
+}
+
+fn pipe_in(feed: Script) {
+  Env.arguments.clear()
+  Terminal.has_piped_input = true
+  Exec.standard_input = feed
+}
+
+test "keys work while a live feed arrives, and a line may come in pieces" {
+  run_as_written()
+  pipe_in(Script {
+    steps: [:stdout("0 eth0 crc\n60000 et"), :sleep(2s), :stdout("h0 crc\n"), :sleep(1h)],
+  })
+
+  Stdin.after(1s, "\ra")
+  Stdin.after(3s, "q")
+  expect main() == 0 and Terminal.mode is :normal
+  expect last_screen().contains("1 open  1 acknowledged") and last_screen().contains("live")
+}
+
+test "the screen stays up when the feed ends, and a flood loses nothing" {
+  run_as_written()
+  count = max_unread_lines + 500
+  pipe_in(Script { steps: [:stdout("0 e c\n".repeat(count))] })
+  Env.arguments.push("-")
+  Stdin.after(1m, "q")
+  expect main() == 0
+  expect last_screen().contains("{count.with_commas()} frames  gap 5000ms  ended")
+}
+
+test "input that can't be read is reported on the screen and at the end" {
+  run_as_written()
+  io.make_folders("captures")
+  Env.arguments = ["captures"]
+  Stdin.after(1s, "q")
+  expect main() == 1 and last_screen().contains("Can't read any more")
+  expect Log.lines.any(line => line.contains("folder"))
+}
+
+test "it doesn't read frames from the keyboard" {
+  Env.arguments.clear()
   expect main() == 2
 }

@@ -35,7 +35,7 @@ const frame_columns = [
 
 // This runs several times for each key, so it changes the state only in a handler.
 pub fn show(edit app: App) {
-  header(app.network)
+  header(app.network, app.feed)
   if app.selection is none {
     ui.panel("Ports", height: :fill, () => ui.label("No port has any errors."))
   } else if app.listing is not none {
@@ -67,7 +67,7 @@ fn port_keys(edit app: App) {
   if ui.is_pressed(:char('d'), help: "remove") { app.is_confirming_removal = true }
 }
 
-fn header(network: Network) {
+fn header(network: Network, feed: Feed) {
   ui.row(gap: 2, () => {
     ui.label("{network.open_count().with_commas()} open", style: open_style)
     ui.label("{network.acknowledged_count().with_commas()} acknowledged", style: acknowledged_style)
@@ -75,6 +75,11 @@ fn header(network: Network) {
     ports = network.names.size.with_noun("port", "ports")
     frames = network.frame_count().with_noun("frame", "frames")
     ui.label("{ports}  {frames}  gap {network.gap}ms", style: ui.theme().muted)
+    ui.label(match feed.state {
+      :reading => "live"
+      :ended => "ended"
+      :failed(_) => "failed"
+    })
   })
 }
 
@@ -182,6 +187,10 @@ fn state_label(episode: Episode) {
 }
 
 fn feed_warnings(feed: Feed) {
+  if feed.state is :failed(reason) {
+    ui.text("Can't read any more: {reason}", style: warning_style)
+  }
+
   if feed.first_bad_line is some(bad) {
     count = feed.bad_line_count.with_noun("bad line", "bad lines")
     ui.label("Skipped {count}. Line {bad.number}: {bad.problem.message}", style: warning_style)

@@ -15,7 +15,7 @@ fn Desk.new(capture: Str) -> Desk {
 }
 
 fn Desk.receive(edit self, lines: Str) {
-  @app.receive(lines.lines().map(line => copy line.bytes))
+  @app.receive(lines.lines().map(line => feed.News.line(copy line.bytes)))
   _ = @render()
 }
 
