@@ -71,10 +71,10 @@ fn header(network: Network, feed: Feed) {
   ui.row(gap: 2, () => {
     ui.label("{network.open_count().with_commas()} open", style: open_style)
     ui.label("{network.acknowledged_count().with_commas()} acknowledged", style: acknowledged_style)
-    ui.spacer()
     ports = network.names.size.with_noun("port", "ports")
     frames = network.frame_count().with_noun("frame", "frames")
-    ui.label("{ports}  {frames}  gap {network.gap}ms", style: ui.theme().muted)
+    sizes = "{ports}  {frames}  gap {network.gap}ms"
+    ui.label(sizes, style: ui.theme().muted, align: :right, width: :fill)
     ui.label(match feed.state {
       :reading => "live"
       :ended => "ended"

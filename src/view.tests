@@ -199,3 +199,9 @@ test "a search that finds nothing or is canceled leaves the selection alone" {
   desk.press("{escape}/up{escape}")
   expect desk.selected() == "core-Gi1/0/1 1 0"
 }
+
+test "a narrow header keeps its counts and the feed's state" {
+  var desk = Desk.new(sample)
+  desk.session.resize((40, 10))
+  expect desk.shows("4 open  0 acknowledged") and desk.shows("live")
+}
