@@ -17,10 +17,31 @@ pub type History {
   pub readonly timeline: List<Id<Episode>> = [],
   pub readonly acknowledged_count: Size = 0,
 }
+  // No episode points at a missing frame, and no frame is in a missing episode.
+  claim @grouping.joins(@episodes, @frames)
+  // Every frame is in an episode. Groups can't put it in two.
+  claim every id: Id<Frame> {
+    if @frames.has(id) { @grouping.owner_of(id) is not none }
+  }
+  // The timeline lists every episode once.
+  claim every id in @timeline { @episodes.has(id) }
+  claim every id: Id<Episode> {
+    if @episodes.has(id) { @timeline.has(id) }
+  }
+  claim every j in 0..@timeline.size {
+    every i in 0..j { @timeline[i] != @timeline[j] }
+  }
+  claim @timeline.size == @episodes.values.size
+  // The running count is right.
+  claim @acknowledged_count == @episodes.values.count(episode => episode.is_acknowledged)
 
 pub fn History.new(gap: QuietGap) -> History { History { gap } }
 
-pub fn History.open_count(self) -> Int { @timeline.size - @acknowledged_count }
+pub fn History.open_count(self) -> Int {
+  claim result == @episodes.values.count(episode => not episode.is_acknowledged)
+
+  @timeline.size - @acknowledged_count
+}
 
 // Returns the episode at this position in the timeline.
 pub fn History.episode(self, position: Size) -> read Episode { @episodes.at(@timeline[position]) }
@@ -37,6 +58,21 @@ pub fn History.position_at(self, at: Millis) -> Size {
 }
 
 pub fn History.acknowledge(edit self, position: Size) {
+  require position < @timeline.size
+
+  // That episode gets the mark, and nothing else changes but the count.
+  claim identical(self, History {
+    ..old self,
+    episodes: @episodes,
+    acknowledged_count: @acknowledged_count,
+  })
+
+  claim every id in @timeline {
+    was = (old @episodes).at(id)
+    @episodes.at(id)
+      == Episode { ..was, is_acknowledged: was.is_acknowledged or id == @timeline[position] }
+  }
+
   edit episode = @episodes.at(@timeline[position])
   if episode.is_acknowledged { return }
   episode.is_acknowledged = true
@@ -45,6 +81,18 @@ pub fn History.acknowledge(edit self, position: Size) {
 
 // Adds a frame, which may be earlier than those that are here. Its episode is then open.
 pub fn History.add(edit self, take frame: Frame) {
+  claim @gap == old @gap
+  claim @frames.values == (old @frames).values + [old frame]
+
+  // An episode that's still acknowledged was so before, and has gained no frame.
+  claim every id in @timeline {
+    if @episodes.at(id).is_acknowledged {
+      (old @episodes).get(id) == @episodes.at(id) and every member: Id<Frame> {
+        (@grouping.owner_of(member) == id) == ((old @grouping).owner_of(member) == id)
+      }
+    }
+  }
+
   position = @position_at(frame.at)
   if not @is_reached_from(position, frame.at) {
     @start_episode(position, frame)
@@ -67,6 +115,8 @@ fn History.start_episode(edit self, position: Size, take frame: Frame) {
 }
 
 fn History.extend_episode(edit self, position: Size, take frame: Frame) {
+  proved require position < @timeline.size
+
   id = @timeline[position]
   episode = @episodes.at(id)
   if episode.is_acknowledged { @acknowledged_count -= 1 }
@@ -80,6 +130,8 @@ fn History.extend_episode(edit self, position: Size, take frame: Frame) {
 
 // Makes one episode of those at `position` and after it, for a frame that falls between them.
 fn History.join_episodes(edit self, position: Size, take frame: Frame) {
+  proved require position + 1 < @timeline.size
+
   (earlier, later) = (@timeline[position], @timeline[position + 1])
   joined = Episode { first: @episodes.at(earlier).first, last: @episodes.at(later).last }
   if @episodes.at(earlier).is_acknowledged { @acknowledged_count -= 1 }
@@ -88,10 +140,41 @@ fn History.join_episodes(edit self, position: Size, take frame: Frame) {
   // Moving the smaller one's frames keeps a long run of joins from taking quadratic time.
   is_earlier_larger = @grouping.members_of(earlier).size >= @grouping.members_of(later).size
   (kept, absorbed) = if is_earlier_larger { (earlier, later) } else { (later, earlier) }
-  for moved in @grouping.remove_owner(absorbed) { @grouping.put(kept, moved) }
+  move_frames(edit @grouping, absorbed, kept, @episodes, @frames)
+  spec counted = @episodes.values.count(episode => episode.is_acknowledged)
+  spec was_acknowledged = @episodes.at(absorbed).is_acknowledged
   _ = @episodes.remove(absorbed)
+  prove @episodes.values.count(episode => episode.is_acknowledged)
+    == counted - Int(was_acknowledged)
   _ = @timeline.remove(if is_earlier_larger { position + 1 } else { position })
 
   @episodes.at(kept) = joined
   @grouping.put(kept, @frames.add(frame))
+}
+
+// Only the claims need `episodes` and `frames`.
+fn move_frames(
+  edit grouping: Groups<Episode, Frame>,
+  from: Id<Episode>,
+  to: Id<Episode>,
+  episodes: IdMap<Episode>,
+  frames: IdMap<Frame>,
+) {
+  proved require grouping.joins(episodes, frames) and episodes.has(to)
+  claim every id: Id<Frame> {
+    was = (old grouping).owner_of(id)
+    grouping.owner_of(id) == if was == from { some(to) } else { was }
+  }
+
+  moved = grouping.remove_owner(from)
+  for done, member in moved {
+    invariant grouping.joins(episodes, frames)
+    invariant every id: Id<Frame> {
+      was = (old grouping).owner_of(id)
+      grouping.owner_of(id)
+        == if was != from { was } else if moved[..done].has(id) { some(to) } else { none }
+    }
+
+    grouping.put(to, member)
+  }
 }

@@ -8,10 +8,29 @@ pub type Network {
   // The ports' names, in the order that they're listed.
   pub readonly names: List<Text> = [],
 }
+  // Exactly the ports that exist are listed.
+  claim every name: Text { @names.has(name) == @ports.has(name) }
+  claim every _, port in @ports { port.gap == @gap }
+
+spec fn keeps_other_ports(was: Network, now: Network, name: Str) -> Bool {
+  now.gap == was.gap and every other: Text {
+    other == name or identical(now.ports.get(other), was.ports.get(other))
+  }
+}
 
 pub fn Network.new(gap: QuietGap) -> Network { Network { gap } }
 
 pub fn Network.add(edit self, name: Str, take frame: Frame) {
+  // The frame goes to its own port, which keeps those that it had.
+  claim @ports.get(name) is some(port)
+    and if (old @ports).get(name) is some(was) {
+      port.frames.values == was.frames.values + [old frame]
+    } else {
+      port.frames.values == [old frame]
+    }
+
+  claim keeps_other_ports(old self, self, name)
+
   if not @ports.has(name) {
     @names.insert(@position_of(name), name)
     @ports[name] = History.new(@gap)
@@ -22,11 +41,16 @@ pub fn Network.add(edit self, name: Str, take frame: Frame) {
 
 // Acknowledges the episode at this position in the port's timeline.
 pub fn Network.acknowledge(edit self, name: Str, position: Size) {
+  claim keeps_other_ports(old self, self, name)
+
   @ports[name].acknowledge(position)
 }
 
 // Removes a port, with its episodes and their frames.
 pub fn Network.remove(edit self, name: Str) {
+  claim not @ports.has(name)
+  claim keeps_other_ports(old self, self, name)
+
   _ = @ports.swap_remove(name)
   @names.retain(other => other != name)
 }
@@ -39,9 +63,20 @@ pub fn Network.position_of(self, name: Str) -> Size {
 
 pub fn Network.frame_count(self) -> Int { @ports.map((_, port) => port.frames.size()).sum() }
 
-pub fn Network.open_count(self) -> Int { @ports.map((_, port) => port.open_count()).sum() }
+pub fn Network.open_count(self) -> Int {
+  claim result == @ports.values()
+    .sum(port => port.episodes.values.count(episode => not episode.is_acknowledged))
+
+  @ports.map((_, port) => port.open_count()).sum()
+}
 
 pub fn Network.acknowledged_count(self) -> Int {
+  claim result
+    == @ports.values().sum(port => port.episodes.values.count(episode => episode.is_acknowledged))
+
+  // The acknowledged count never exceeds the total.
+  claim result <= @ports.values().sum(port => port.episodes.values.size)
+
   @ports.map((_, port) => port.acknowledged_count).sum()
 }
 
