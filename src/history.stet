@@ -1,4 +1,6 @@
 // One port's frames, grouped into episodes. Its ids mean nothing in another port's History.
+must only panic explicitly
+
 import idmap { Groups, Id, IdMap }
 import ./frame { Frame, Millis }
 
@@ -28,12 +30,52 @@ pub type History {
   claim every id: Id<Episode> {
     if @episodes.has(id) { @timeline.has(id) }
   }
-  claim every j in 0..@timeline.size {
-    every i in 0..j { @timeline[i] != @timeline[j] }
-  }
   claim @timeline.size == @episodes.values.size
+  // The episodes are in order, with more than the quiet gap between them.
+  claim every id in @timeline { @episodes.at(id).first <= @episodes.at(id).last }
+  claim every j in 0..@timeline.size {
+    every i in 0..j {
+      @episodes.at(@timeline[j]).first - @episodes.at(@timeline[i]).last > @gap
+    }
+  }
+  // Each frame is within its episode's times.
+  claim every id: Id<Frame> {
+    if @grouping.owner_of(id) is some(owner) {
+      @episodes.at(owner).first <= @frames.at(id).at <= @episodes.at(owner).last
+    }
+  }
+  // Until an episode's last frame, the next frame is never more than the quiet gap away.
+  claim every id in @timeline {
+    every at: Int {
+      if @episodes.at(id).first - @gap <= at < @episodes.at(id).last {
+        has_frame_soon(@frames.values, at, @gap)
+      }
+    }
+  }
   // The running count is right.
   claim @acknowledged_count == @episodes.values.count(episode => episode.is_acknowledged)
+
+spec fn has_frame_soon(frames: [Frame], at: Int, gap: Int) -> Bool {
+  any one in frames { at < one.at <= at + gap }
+}
+
+// The rule in SPEC.md's words.
+pub proof fn same_episode_exactly_when_close(port: History, a: Id<Frame>, b: Id<Frame>) {
+  require port.frames.has(a) and port.frames.has(b)
+
+  // They're consecutive: b isn't earlier, and no frame lies between them.
+  require port.frames.at(a).at <= port.frames.at(b).at
+  require every one in port.frames.values {
+    not port.frames.at(a).at < one.at < port.frames.at(b).at
+  }
+
+  claim (port.grouping.owner_of(a) == port.grouping.owner_of(b))
+    == (port.frames.at(b).at - port.frames.at(a).at <= port.gap)
+
+  if port.grouping.owner_of(a) is some(id) and port.frames.at(a).at < port.episodes.at(id).last {
+    prove has_frame_soon(port.frames.values, port.frames.at(a).at, port.gap)
+  }
+}
 
 pub fn History.new(gap: QuietGap) -> History { History { gap } }
 
@@ -44,16 +86,27 @@ pub fn History.open_count(self) -> Int {
 }
 
 // Returns the episode at this position in the timeline.
-pub fn History.episode(self, position: Size) -> read Episode { @episodes.at(@timeline[position]) }
+pub fn History.episode(self, position: Size) -> read Episode {
+  require position < @timeline.size
+
+  @episodes.at(@timeline[position])
+}
 
 // Returns the frames of the episode at this position, in no particular order.
 pub fn History.members(self, position: Size) -> [Id<Frame>] {
+  require position < @timeline.size
+
   @grouping.members_of(@timeline[position])
 }
 
 // Returns the position of the first episode that isn't over by this time, or else the timeline's
 // size.
 pub fn History.position_at(self, at: Millis) -> Size {
+  claim result <= @timeline.size
+  claim every i in 0..@timeline.size {
+    (i < result) == (at - @episodes.at(@timeline[i]).last > @gap)
+  }
+
   @timeline.partition_point(id => at - @episodes.at(id).last > @gap)
 }
 
@@ -109,13 +162,16 @@ fn History.is_reached_from(self, position: Size, at: Millis) -> Bool {
 }
 
 fn History.start_episode(edit self, position: Size, take frame: Frame) {
+  proved require position == @position_at(frame.at) and not @is_reached_from(position, frame.at)
+
   id = @episodes.add(Episode { first: frame.at, last: frame.at })
   @timeline.insert(position, id)
   @grouping.put(id, @frames.add(frame))
 }
 
 fn History.extend_episode(edit self, position: Size, take frame: Frame) {
-  proved require position < @timeline.size
+  proved require position == @position_at(frame.at) and @is_reached_from(position, frame.at)
+  proved require not @is_reached_from(position + 1, frame.at)
 
   id = @timeline[position]
   episode = @episodes.at(id)
@@ -130,7 +186,7 @@ fn History.extend_episode(edit self, position: Size, take frame: Frame) {
 
 // Makes one episode of those at `position` and after it, for a frame that falls between them.
 fn History.join_episodes(edit self, position: Size, take frame: Frame) {
-  proved require position + 1 < @timeline.size
+  proved require position == @position_at(frame.at) and @is_reached_from(position + 1, frame.at)
 
   (earlier, later) = (@timeline[position], @timeline[position + 1])
   joined = Episode { first: @episodes.at(earlier).first, last: @episodes.at(later).last }
