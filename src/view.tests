@@ -205,3 +205,28 @@ test "a narrow header keeps its counts and the feed's state" {
   desk.session.resize((40, 10))
   expect desk.shows("4 open  0 acknowledged") and desk.shows("live")
 }
+
+type Side = Int where 1 <= it <= 100
+type Happening = key(u8) | report(u8) | resize(Side, Side)
+
+test "any keys, frames and sizes leave something selected" (happenings: List<Happening>) {
+  set_time_limit(120s)
+  var desk = Desk.new(sample)
+  for happening in happenings {
+    match happening {
+      :key(choice) => {
+        events = desk.session.active_events()
+        desk.session.send_event(events[Int(choice) % events.size])
+      }
+      :report(choice) => desk.receive("{Int(choice) / 4 * 200} eth{choice % 4 + 8} crc")
+      :resize(columns, rows) => desk.session.resize((columns, rows))
+    }
+
+    _ = desk.render()
+    if desk.app.port() is some(port) {
+      expect desk.app.episode_row() < port.timeline.size
+    } else {
+      expect desk.app.network.names.is_empty()
+    }
+  }
+}
