@@ -223,10 +223,9 @@ test "any keys, frames and sizes leave something selected" (happenings: List<Hap
     }
 
     _ = desk.render()
-    if desk.app.port() is some(port) {
-      expect desk.app.episode_row() < port.timeline.size
-    } else {
-      expect desk.app.network.names.is_empty()
+    expect match desk.app.port() {
+      some(port) => desk.app.episode_row() < port.timeline.size
+      none => desk.app.network.names.is_empty()
     }
   }
 }
