@@ -1,6 +1,5 @@
-// Types into the built program, PROGRAM, on a terminal of its own, and checks what it draws.
-//
-// Keep this to starting, a key or two and quitting. Test whole screens with a ui.Session.
+// Types into the built program, PROGRAM, on a terminal of its own, and checks what it draws. It
+// covers what the fakes can't: a million frames, and a real pipe beside a real keyboard.
 import exec
 import io
 import net
@@ -8,16 +7,8 @@ import settings
 import tasks
 import extra/tui
 
-// Plays the program's output on `screen`, which is a terminal emulator, until that shows `text`.
-fn wait_for(terminal: net.Conn, edit screen: tui.Pane, text: Str) {
-  while not screen.frame(0).text().contains(text) {
-    output = tasks.limit_waits(10s, () => terminal.next()) catch _ { none }
-    _ = screen.push(output else panic("it didn't show {text}, but {screen.frame(0).text()}"))
-  }
-}
-
-fn main() {
-  program = settings.program("PROGRAM") else panic("PROGRAM isn't set")
+// Runs a command. Each step types some keys, and waits for some text to be on the screen.
+fn play(command: exec.Command, steps: [(Str, Str)]) {
   options = exec.Start {
     input: :terminal,
     output: :terminal,
@@ -26,14 +17,50 @@ fn main() {
     input_permit: exec.any_input(),
   }
 
-  io.save("errors.log", "1000 eth0 crc\n3000 eth0 crc\n9000 eth0 framing\n")
-  :started(child) = exec.start("{program} errors.log", options) else panic("it didn't start")
+  :started(child) = exec.start(command, options) else panic("it didn't start")
   terminal = Exec.stream(child, :input) else panic("it has no terminal")
   var screen = tui.Pane.new(80, 24, 0)
-  wait_for(terminal, edit screen, "3 frames")
+  for (keys, text) in steps {
+    terminal.add(keys.bytes)
+    wait_for(terminal, edit screen, text)
+  }
+
   terminal.add("q".bytes)
 
   // Read to the end, since it can't end while the terminal's buffer is full.
   while tasks.limit_waits(10s, () => terminal.next()) is not none {}
   if not exec.wait_for_end(child) is :exited(0) { panic("it didn't end cleanly") }
+}
+
+// Plays the program's output on `screen`, which is a terminal emulator, until that shows `text`.
+fn wait_for(terminal: net.Conn, edit screen: tui.Pane, text: Str) {
+  while not screen.frame(0).text().contains(text) {
+    output = tasks.limit_waits(30s, () => terminal.next()) catch _ { none }
+    _ = screen.push(output else panic("it didn't show {text}, but {screen.frame(0).text()}"))
+  }
+}
+
+// One port has a single episode, newest frame first, and 490 others have 2,000 episodes each. The
+// build that scripts get rechecks a whole IdMap at each addition, so no one port has them all.
+fn large_capture() -> Text {
+  var capture = ""
+  for index in 0..20_000 { capture.add("{20_000 - index} flaky crc\n") }
+  for index in 0..980_000 { capture.add("{index * 20} eth{index % 490} framing\n") }
+  capture
+}
+
+fn main() {
+  program = settings.program("PROGRAM") else panic("PROGRAM isn't set")
+  io.save("large.log", large_capture())
+  play("{program} large.log", [
+    ("", "491 ports  1,000,000 frames"),
+    ("/flky\r", "Episodes of flaky"),
+    ("\r\r", "20,000 frames in 19.999s: 20,000 crc"),
+    ("a", "980,000 open  1 acknowledged"),
+    ("\x1b[Ddy", "980,000 open  0 acknowledged"),
+  ])
+
+  // The feed keeps its pipe open with blank lines, until the program has gone.
+  io.save("live.sh", `(echo 0 eth0 crc; while sleep 0.1 && echo; do :; done) | "$PROGRAM"`)
+  play("sh live.sh", [("", "1 frame  gap 5000ms  live"), ("\ra", "0 open  1 acknowledged")])
 }
