@@ -41,6 +41,15 @@ pub fn Network.add(edit self, name: Str, take frame: Frame) {
 
 // Acknowledges the episode at this position in the port's timeline.
 pub fn Network.acknowledge(edit self, name: Str, position: Size) {
+  claim @ports.get(name) is some(port)
+    and (old @ports).get(name) is some(was)
+    and port.timeline == was.timeline
+    and identical(port.frames, was.frames)
+    and every row, id in port.timeline {
+      port.episodes.at(id).is_acknowledged
+        == (row == position or was.episodes.at(id).is_acknowledged)
+    }
+
   claim keeps_other_ports(old self, self, name)
 
   @ports[name].acknowledge(position)
