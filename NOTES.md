@@ -15,3 +15,13 @@
 5. A new error is never hidden in an episode that I acknowledged earlier.
 6. Acknowledging or removing affects only what I chose, even while frames are arriving.
 7. No input is dropped without my being told.
+
+## Other rules
+- A bad line is skipped. The screen counts those lines, and gives the number of the first and what's wrong with it.
+- Times run from the year 0 to 9999, are rounded down to a millisecond, and are shown in UTC.
+- Two identical lines are two frames. Frames of the same millisecond are listed as they arrived.
+- A port's name is case-sensitive, but ports are listed without regard to case, and with eth2 before eth10.
+- The selection stays on its port, episode and frame as others arrive. Choosing a port selects its first open episode.
+- `n`, `p`, `/` and `d` don't work while an episode's frames are shown.
+- A file is read up to the size that it had at the start. The header says `live` until the input ends, and then `ended` or `failed`, and the screen stays up.
+- The exit code is 0 after `q`, 130 after Ctrl-C, 1 if the input couldn't be read or there's no terminal, and 2 for a wrong command line.
