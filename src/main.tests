@@ -101,6 +101,26 @@ test "the screen stays up when the feed ends, and a flood loses nothing" {
   expect last_screen().contains("{count.with_commas()} frames  gap 5000ms  ended")
 }
 
+const sample_capture: [u8] = embed "../sample.log"
+
+test "README.md's first example shows the sample capture" {
+  run_as_written()
+  Fs.files["sample.log"] = sample_capture
+  Env.arguments = ["sample.log"]
+  Stdin.after(1s, "q")
+  expect main() == 0 and not last_screen().contains("Skipped")
+  expect last_screen().contains("5 open") and last_screen().contains("3 ports  11 frames")
+}
+
+test "README.md's second example shows it as a live feed" {
+  run_as_written()
+  pipe_in(Script { steps: [:stdout(sample_capture.utf8_lossy()), :sleep(1h)] })
+  Env.arguments = ["--gap", "500"]
+  Stdin.after(1s, "q")
+  expect main() == 0 and last_screen().contains("7 open")
+  expect last_screen().contains("3 ports  11 frames  gap 500ms  live")
+}
+
 test "input that can't be read is reported on the screen and at the end" {
   run_as_written()
   io.make_folders("captures")
