@@ -1,4 +1,5 @@
 // A Session runs the view with no terminal.
+import ./frame { Problem }
 
 const up = "\x1b[A"
 const down = "\x1b[B"
@@ -54,6 +55,24 @@ test "bad lines are counted, and the first is explained" {
   expect desk.shows("Skipped 2 bad lines. Line 3: the time isn't milliseconds or RFC 3339")
 }
 
+// A new kind of problem won't compile until it has a line here.
+fn line_with(problem: Problem) -> List<u8> {
+  match problem {
+    :too_short => concat(["1 eth0"])
+    :bad_time => concat(["noon eth0 crc"])
+    :bad_port => concat(["1 eth", [0xff], " crc"])
+  }
+}
+
+test "every kind of bad line is reported, on every screen" {
+  (capture, keys) = each(("", ""), (sample, ""), (sample, "\r\r"), (sample, "dydy"))
+  var desk = Desk.new(capture)
+  desk.press(keys)
+  problem = each(Problem.all)
+  desk.app.receive([:line(line_with(problem))])
+  expect desk.shows("Skipped 1 bad line. Line {capture.lines().size + 1}: {problem.message}")
+}
+
 test "an empty capture says so, whatever is pressed" {
   var desk = Desk.new("")
   desk.press("np\r{down}")
@@ -101,6 +120,26 @@ test "a acknowledges the selected episode, until it gets another frame" {
   expect desk.shows("4 open  0 acknowledged")
 }
 
+test "a in the list of frames acknowledges the opened episode, even if its row has changed" {
+  var desk = Desk.new(sample)
+  desk.press("n\r{down}\r")
+  desk.receive(each("", "-5000 eth10 crc\n0 eth1 crc"))
+  desk.press("a")
+  expect desk.shows("ack  1 frame in 0ms: 1 framing") and desk.shows(" 1 acknowledged")
+  desk.press(escape)
+  expect desk.selected() == "ack 1970-01-01 00:00:02.001 0ms 1"
+}
+
+test "the list of ports counts each one's open and acknowledged episodes" {
+  var desk = Desk.new(sample)
+  desk.press("n{right}a{down}a{left}")
+  expect desk.selected() == "eth10 1 2"
+  desk.receive("0 eth10 crc")
+  expect desk.selected() == "eth10 2 1"
+  desk.press(up)
+  expect desk.selected() == "eth2 1 0"
+}
+
 test "a does nothing in the list of ports" {
   var desk = Desk.new(sample)
   desk.press("a")
@@ -132,6 +171,16 @@ test "an opened episode shows the frames that it gains" {
   expect desk.selected() == "1970-01-01 00:00:02.001 +501ms framing"
 }
 
+test "the selected frame's full text is under the list" {
+  // These are too long for the table, so only the full text shows how they end.
+  padding = "x".repeat(50)
+  var desk = Desk.new("0 e crc {padding} alpha\n1 e runt {padding} beta")
+  desk.press("\r\r")
+  expect desk.shows("crc {padding} alpha") and not desk.shows("beta")
+  desk.press(down)
+  expect desk.shows("runt {padding} beta") and not desk.shows("alpha")
+}
+
 test "a capture can't send control characters to the terminal" {
   var desk = Desk.new("1 e\x1b[2J k\x07 d\x1b]0;title")
   desk.press(each("", "\r\r"))
@@ -154,6 +203,13 @@ test "the port that was asked about is removed, even if another has taken its ro
   desk.receive("5 eth1 crc")
   desk.press("y")
   expect desk.app.network.names == ["eth1", "eth10"] and desk.shows("Episodes of eth10")
+}
+
+test "a removal selects the next port, or the one before if it was the last" {
+  var desk = Desk.new("0 a crc\n0 b crc\n0 c crc\n0 d crc\n0 e crc")
+  (row, neighbor) = each((0, "b"), (1, "c"), (2, "d"), (3, "e"), (4, "d"))
+  desk.press("{"n".repeat(row)}dy")
+  expect desk.selected() == "{neighbor} 1 0"
 }
 
 test "the last port can be removed, and the next to report is selected" {
