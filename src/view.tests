@@ -1,40 +1,5 @@
-// A Session runs the view with no terminal.
+import ./desk { Desk, down, escape, left, right, up }
 import ./frame { Problem }
-
-const up = "\x1b[A"
-const down = "\x1b[B"
-const right = "\x1b[C"
-const left = "\x1b[D"
-const escape = "\x1b"
-
-type Desk { app: App, session: ui.Session }
-
-fn Desk.new(capture: Str) -> Desk {
-  var desk = Desk { app: App.new(1000), session: ui.Session.new((80, 14)) }
-  desk.receive(capture)
-  desk
-}
-
-fn Desk.receive(edit self, lines: Str) {
-  @app.receive(lines.lines().map(line => feed.News.line(copy line.bytes)))
-  _ = @render()
-}
-
-fn Desk.render(edit self) -> tui.Frame {
-  @session.render((edit provider) => with ui.View = edit provider { show(edit @app) })
-}
-
-fn Desk.press(edit self, keys: Str) {
-  @session.send_keys(keys, uses_alt: false)
-  _ = @render()
-}
-
-// Returns the selected row of the list that has the focus, with single spaces between its cells.
-fn Desk.selected(edit self) -> Text {
-  ui.highlighted_text(@render()).words().map(word => Text(word)).join(" ")
-}
-
-fn Desk.shows(edit self, text: Str) -> Bool { @render().text().contains(text) }
 
 const sample = """
   0 eth10 crc

@@ -1,0 +1,41 @@
+// A Desk runs the view with no terminal, and with a quiet gap of one second.
+import extra/term_ui as ui
+import extra/tui
+import ./app { App }
+import ./feed { News }
+import ./view
+
+pub const up = "\x1b[A"
+pub const down = "\x1b[B"
+pub const right = "\x1b[C"
+pub const left = "\x1b[D"
+pub const escape = "\x1b"
+
+pub data Desk { app: App, session: ui.Session }
+
+pub fn Desk.new(capture: Str) -> Desk {
+  var desk = Desk { app: App.new(1000), session: ui.Session.new((80, 14)) }
+  desk.receive(capture)
+  desk
+}
+
+pub fn Desk.receive(edit self, lines: Str) {
+  @app.receive(lines.lines().map(line => News.line(copy line.bytes)))
+  _ = @render()
+}
+
+pub fn Desk.render(edit self) -> tui.Frame {
+  @session.render((edit provider) => with ui.View = edit provider { view.show(edit @app) })
+}
+
+pub fn Desk.press(edit self, keys: Str) {
+  @session.send_keys(keys, uses_alt: false)
+  _ = @render()
+}
+
+// Returns the selected row of the list that has the focus, with single spaces between its cells.
+pub fn Desk.selected(edit self) -> Text {
+  ui.highlighted_text(@render()).words().map(word => Text(word)).join(" ")
+}
+
+pub fn Desk.shows(edit self, text: Str) -> Bool { @render().text().contains(text) }
