@@ -9,6 +9,8 @@ pub const up = "\x1b[A"
 pub const down = "\x1b[B"
 pub const right = "\x1b[C"
 pub const left = "\x1b[D"
+pub const page_up = "\x1b[5~"
+pub const page_down = "\x1b[6~"
 pub const escape = "\x1b"
 
 pub data Desk { app: App, session: ui.Session }
@@ -34,8 +36,9 @@ pub fn Desk.press(edit self, keys: Str) {
 }
 
 // Returns the selected row of the list that has the focus, with single spaces between its cells.
-pub fn Desk.selected(edit self) -> Text {
-  ui.highlighted_text(@render()).words().map(word => Text(word)).join(" ")
-}
+pub fn Desk.selected(edit self) -> Text { squeezed(ui.highlighted_text(@render())) }
 
 pub fn Desk.shows(edit self, text: Str) -> Bool { @render().text().contains(text) }
+
+// Returns the words, with single spaces between them.
+pub fn squeezed(text: Str) -> Text { text.words().map(word => Text(word)).join(" ") }

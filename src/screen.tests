@@ -1,6 +1,6 @@
 // Compares all that the screen says with a plain model, while lines arrive between the keys. The
 // model follows README.md and NOTES.md, and shares only `words` with the program.
-import ./desk { Desk, down, escape, up }
+import ./desk { Desk, down, escape, squeezed, up }
 import ./frame { Millis }
 import ./words
 
@@ -204,8 +204,6 @@ fn summary_of(episode: [Seen]) -> Text {
   frames = episode.size.with_noun("frame", "frames")
   "{state_word(episode)} {frames} in {length_of(episode)}: {listed}"
 }
-
-fn squeezed(text: Str) -> Text { text.words().map(word => Text(word)).join(" ") }
 
 // Returns the rows of text in the first or second panel, without blank rows or lines.
 fn panel_rows(screen: Str, panel: Size) -> List<Text> {

@@ -1,4 +1,4 @@
-import ./desk { Desk, down, escape, left, right, up }
+import ./desk { Desk, down, escape, left, page_down, page_up, right, squeezed, up }
 import ./frame { Problem }
 
 const sample = """
@@ -38,10 +38,32 @@ test "every kind of bad line is reported, on every screen" {
   expect desk.shows("Skipped 1 bad line. Line {capture.lines().size + 1}: {problem.message}")
 }
 
+test "a failed feed says why, and a small screen still shows both warnings" {
+  var desk = Desk.new("{sample}\nnoon")
+  desk.press(each("", "\r\r"))
+  desk.app.receive([:failed("it broke")])
+  desk.session.resize(each((80, 14), (40, 8)))
+  expect desk.render().text().lines()[0].ends_with("failed")
+  expect desk.shows("Can't read any more: it broke") and desk.shows("Skipped 1 bad line.")
+}
+
 test "an empty capture says so, whatever is pressed" {
   var desk = Desk.new("")
   desk.press("np\r{down}")
   expect desk.shows("No port has any errors.") and desk.shows("0 open")
+}
+
+test "the columns are titled" {
+  var desk = Desk.new(sample)
+  titles = desk.render().text().lines()[2].replace("│", " ")
+  expect squeezed(titles) == "Port Open Ack State Start (UTC) Length Frames"
+}
+
+test "q quits from each list" {
+  var desk = Desk.new(sample)
+  desk.press(each("", "\r", "\r\r", "dydy"))
+  desk.press("q")
+  expect desk.session.has_quit()
 }
 
 test "the arrows move between ports and episodes" {
@@ -74,6 +96,19 @@ test "the selection stays on its episode as ports and episodes appear and join" 
   expect desk.shows("Episodes of eth10") and desk.selected() == "open 1970-01-01 00:00:02.001 0ms 1"
   desk.receive("1500 eth10 crc")
   expect desk.selected() == "open 1970-01-01 00:00:00.000 2.001s 4"
+}
+
+test "the selection stays in sight in a list that's longer than the screen" {
+  var desk = Desk.new(List.filled_by(50, row => "{row * 2000} e crc").join("\n"))
+  desk.press("\r{page_down}")
+  chosen = desk.selected()
+  expect chosen.starts_with("open") and not chosen.contains("00:00:00")
+  desk.receive(List.filled_by(50, row => "{-2000 - row * 2000} e crc").join("\n"))
+  expect desk.selected() == chosen
+  desk.press("a")
+  expect desk.selected() == chosen.replace("open", "ack")
+  desk.press(page_up)
+  expect desk.selected() == "open 1970-01-01 00:00:00.000 0ms 1"
 }
 
 test "a acknowledges the selected episode, until it gets another frame" {
@@ -117,9 +152,15 @@ test "a port starts at its first open episode" {
   expect desk.selected() == "open 1970-01-01 00:00:02.001 0ms 1"
 }
 
+test "a port with no open episode starts at its first" {
+  var desk = Desk.new(sample)
+  desk.press("n{right}a{down}a{down}apn")
+  expect desk.selected() == "ack 1970-01-01 00:00:00.000 1.000s 2"
+}
+
 test "Enter opens an episode, and Escape goes back to it" {
   var desk = Desk.new(sample)
-  desk.press("n\r\r{down}")
+  desk.press("n\r{each("\r", right)}{down}")
   expect desk.shows("open  2 frames in 1.000s: 2 crc")
   expect desk.selected() == "1970-01-01 00:00:01.000 +1.000s crc len=64"
   desk.press("a")
@@ -205,6 +246,12 @@ test "the arrows choose among the matches, even as more arrive" {
   desk.receive("0 edge crc")
   desk.press("\r")
   expect desk.shows("Episodes of edge-Gi1/0/17")
+}
+
+test "the arrows reach matches that don't fit in the dialog" {
+  var desk = Desk.new(List.filled_by(20, row => "0 eth{row + 10} crc").join("\n"))
+  desk.press("/eth{down.repeat(19)}\r")
+  expect desk.shows("Episodes of eth29")
 }
 
 test "typing more goes back to the best match" {
