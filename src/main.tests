@@ -61,7 +61,8 @@ test "it says so if the capture is missing" {
 
 test "--gap sets the quiet gap, which is otherwise five seconds" {
   run_as_written()
-  (gap, expected) = each(("", "2 open"), ("--gap=6000", "1 open"), ("--gap=0", "3 open"))
+  (gap, expected) =
+    each(("", "2 open"), ("--gap=6000", "1 open"), ("--gap=0", "3 open"), ("-g0", "3 open"))
   if gap != "" { Env.arguments.push(gap) }
   Stdin.after(1s, "q")
   expect main() == 0 and last_screen().contains(expected)
@@ -91,6 +92,35 @@ test "keys work while a live feed arrives, and a line may come in pieces" {
   expect last_screen().contains("1 open  1 acknowledged") and last_screen().contains("live")
 }
 
+test "keys that race with frames act on what was chosen" {
+  // Each burst is due at the same moment as a key, and moves the chosen port and episode down.
+  pipe_in(Script {
+    steps: [
+      :stdout("0 m crc\n60000 m crc\n0 x crc\n"),
+      :sleep(20s),
+      :stdout("0 a crc\n-60000 m crc\nnoon\n30000 m crc\n"),
+      :sleep(20s),
+      :stdout("0 b crc\n0 w crc\n60000 x crc\n0 z crc\n"),
+    ],
+  })
+
+  Stdin.after(10s, "\r\x1b[B")
+  Stdin.after(20s, "a")
+  Stdin.after(30s, "nd")
+  Stdin.after(40s, "y")
+  Stdin.after(50s, "/m\r")
+  Stdin.after(1m, "q")
+  expect simulate(only: [], () => main()) == 0
+  screen = last_screen()
+  expect screen.contains("ack   1970-01-01 00:01:00.000")
+  expect screen.contains("Skipped 1 bad line. Line 6:")
+
+  // If x's last frame came after its removal, x is back with just that frame.
+  (ports, open) = if screen.contains("│x ") { (6, 8) } else { (5, 7) }
+  expect screen.contains("{open} open  1 acknowledged")
+  expect screen.contains("{ports} ports  {open + 1} frames")
+}
+
 test "the screen stays up when the feed ends, and a flood loses nothing" {
   run_as_written()
   count = max_unread_lines + 500
@@ -99,6 +129,14 @@ test "the screen stays up when the feed ends, and a flood loses nothing" {
   Stdin.after(1m, "q")
   expect main() == 0
   expect last_screen().contains("{count.with_commas()} frames  gap 5000ms  ended")
+}
+
+test "a byte-order mark and a very long line are read, and a cut-off line is reported" {
+  run_as_written()
+  Fs.files["errors.log"] = concat(["\u{feff}0 e crc\r\n1 e crc {"x".repeat(200_000)}\r\n\r\n2 e"])
+  Stdin.after(1s, "q")
+  expect main() == 0 and last_screen().contains("2 frames")
+  expect last_screen().contains("Skipped 1 bad line. Line 4: expected TIME PORT KIND")
 }
 
 const sample_capture: [u8] = embed "../sample.log"
