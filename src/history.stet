@@ -59,6 +59,39 @@ spec fn has_frame_soon(frames: [Frame], at: Int, gap: Int) -> Bool {
   any one in frames { at < one.at <= at + gap }
 }
 
+// Returns true if a frame at this time would be part of the episode.
+pub spec fn is_near(episode: Episode, at: Int, gap: Int) -> Bool {
+  episode.first - gap <= at <= episode.last + gap
+}
+
+// All that adding a frame may do.
+pub spec fn adds_only(was: History, now: History, added: Frame) -> Bool {
+  now.gap == was.gap
+    and now.frames.values == was.frames.values + [added]
+    and reopens_for_new_frames(was, now)
+    and keeps_distant_episodes(was, now, added.at)
+}
+
+// An episode that's still acknowledged was so before, and has gained no frame.
+pub spec fn reopens_for_new_frames(was: History, now: History) -> Bool {
+  every id in now.timeline {
+    if now.episodes.at(id).is_acknowledged { is_untouched(was, now, id) }
+  }
+}
+
+// An episode that's more than the quiet gap from this time keeps its frames and its mark.
+pub spec fn keeps_distant_episodes(was: History, now: History, at: Int) -> Bool {
+  every id in was.timeline {
+    is_near(was.episodes.at(id), at, was.gap) or is_untouched(was, now, id)
+  }
+}
+
+pub spec fn is_untouched(was: History, now: History, id: Id<Episode>) -> Bool {
+  now.episodes.get(id) == was.episodes.get(id) and every member: Id<Frame> {
+    (now.grouping.owner_of(member) == id) == (was.grouping.owner_of(member) == id)
+  }
+}
+
 // The rule in SPEC.md's words.
 pub proof fn same_episode_exactly_when_close(port: History, a: Id<Frame>, b: Id<Frame>) {
   require port.frames.has(a) and port.frames.has(b)
@@ -134,17 +167,7 @@ pub fn History.acknowledge(edit self, position: Size) {
 
 // Adds a frame, which may be earlier than those that are here. Its episode is then open.
 pub fn History.add(edit self, take frame: Frame) {
-  claim @gap == old @gap
-  claim @frames.values == (old @frames).values + [old frame]
-
-  // An episode that's still acknowledged was so before, and has gained no frame.
-  claim every id in @timeline {
-    if @episodes.at(id).is_acknowledged {
-      (old @episodes).get(id) == @episodes.at(id) and every member: Id<Frame> {
-        (@grouping.owner_of(member) == id) == ((old @grouping).owner_of(member) == id)
-      }
-    }
-  }
+  claim adds_only(old self, self, old frame)
 
   position = @position_at(frame.at)
   if not @is_reached_from(position, frame.at) {

@@ -21,12 +21,12 @@ spec fn keeps_other_ports(was: Network, now: Network, name: Str) -> Bool {
 pub fn Network.new(gap: QuietGap) -> Network { Network { gap } }
 
 pub fn Network.add(edit self, name: Str, take frame: Frame) {
-  // The frame goes to its own port, which keeps those that it had.
+  // The frame goes to its own port, which keeps its frames, and the marks of its other episodes.
   claim @ports.get(name) is some(port)
     and if (old @ports).get(name) is some(was) {
-      port.frames.values == was.frames.values + [old frame]
+      history.adds_only(was, port, old frame)
     } else {
-      port.frames.values == [old frame]
+      port.frames.values == [old frame] and port.acknowledged_count == 0
     }
 
   claim keeps_other_ports(old self, self, name)
