@@ -44,6 +44,9 @@ pub type History {
       @episodes.at(owner).first <= @frames.at(id).at <= @episodes.at(owner).last
     }
   }
+  // An episode starts and ends with a frame, so none is empty.
+  claim every id in @timeline { has_frame_at(@frames.values, @episodes.at(id).first) }
+  claim every id in @timeline { has_frame_at(@frames.values, @episodes.at(id).last) }
   // Until an episode's last frame, the next frame is never more than the quiet gap away.
   claim every id in @timeline {
     every at: Int {
@@ -54,6 +57,10 @@ pub type History {
   }
   // The running count is right.
   claim @acknowledged_count == @episodes.values.count(episode => episode.is_acknowledged)
+
+spec fn has_frame_at(frames: [Frame], at: Int) -> Bool {
+  any one in frames { one.at == at }
+}
 
 spec fn has_frame_soon(frames: [Frame], at: Int, gap: Int) -> Bool {
   any one in frames { at < one.at <= at + gap }
@@ -108,6 +115,19 @@ pub proof fn same_episode_exactly_when_close(port: History, a: Id<Frame>, b: Id<
   if port.grouping.owner_of(a) is some(id) and port.frames.at(a).at < port.episodes.at(id).last {
     prove has_frame_soon(port.frames.values, port.frames.at(a).at, port.gap)
   }
+}
+
+// The frames that an episode starts and ends with are its own.
+pub proof fn ends_are_members(port: History, id: Id<Episode>, at: Millis) {
+  require port.episodes.has(id)
+    and (at == port.episodes.at(id).first or at == port.episodes.at(id).last)
+  claim any member in port.grouping.members_of(id) { port.frames.at(member).at == at }
+
+  prove has_frame_at(port.frames.values, at)
+
+  spec member = port.frames.id_at(port.frames.values.find_where(one => one.at == at) else 0)
+  prove port.grouping.owner_of(member) == id
+  prove port.grouping.members_of(id).has(member)
 }
 
 pub fn History.new(gap: QuietGap) -> History { History { gap } }
