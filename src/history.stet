@@ -99,6 +99,19 @@ pub spec fn is_untouched(was: History, now: History, id: Id<Episode>) -> Bool {
   }
 }
 
+// The episode at this position gets the mark, and nothing else changes but the count.
+pub spec fn marks_only(was: History, now: History, position: Int) -> Bool {
+  now.gap == was.gap
+    and identical(now.frames, was.frames)
+    and identical(now.grouping, was.grouping)
+    and now.timeline == was.timeline
+    and every row, id in now.timeline {
+      before = was.episodes.at(id)
+      now.episodes.at(id)
+        == Episode { ..before, is_acknowledged: before.is_acknowledged or row == position }
+    }
+}
+
 // The rule in SPEC.md's words.
 pub proof fn same_episode_exactly_when_close(port: History, a: Id<Frame>, b: Id<Frame>) {
   require port.frames.has(a) and port.frames.has(b)
@@ -166,18 +179,7 @@ pub fn History.position_at(self, at: Millis) -> Size {
 pub fn History.acknowledge(edit self, position: Size) {
   require position < @timeline.size
 
-  // That episode gets the mark, and nothing else changes but the count.
-  claim identical(self, History {
-    ..old self,
-    episodes: @episodes,
-    acknowledged_count: @acknowledged_count,
-  })
-
-  claim every id in @timeline {
-    was = (old @episodes).at(id)
-    @episodes.at(id)
-      == Episode { ..was, is_acknowledged: was.is_acknowledged or id == @timeline[position] }
-  }
+  claim marks_only(old self, self, position)
 
   edit episode = @episodes.at(@timeline[position])
   if episode.is_acknowledged { return }

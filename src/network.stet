@@ -10,7 +10,15 @@ pub type Network {
 }
   // Exactly the ports that exist are listed.
   claim every name: Text { @names.has(name) == @ports.has(name) }
-  claim every _, port in @ports { port.gap == @gap }
+  // They're listed once each, and in order.
+  claim @names.size == @ports.size
+  claim every j in 0..@names.size {
+    every i in 0..j { is_listed_before(@names[i], @names[j]) }
+  }
+  // A port is only here if it has an episode.
+  claim every _, port in @ports { port.gap == @gap and port.timeline.size > 0 }
+
+spec fn is_listed_before(a: Str, b: Str) -> Bool { (sort_key(a), a) < (sort_key(b), b) }
 
 spec fn keeps_other_ports(was: Network, now: Network, name: Str) -> Bool {
   now.gap == was.gap and every other: Text {
@@ -43,12 +51,7 @@ pub fn Network.add(edit self, name: Str, take frame: Frame) {
 pub fn Network.acknowledge(edit self, name: Str, position: Size) {
   claim @ports.get(name) is some(port)
     and (old @ports).get(name) is some(was)
-    and port.timeline == was.timeline
-    and identical(port.frames, was.frames)
-    and every row, id in port.timeline {
-      port.episodes.at(id).is_acknowledged
-        == (row == position or was.episodes.at(id).is_acknowledged)
-    }
+    and history.marks_only(was, port, position)
 
   claim keeps_other_ports(old self, self, name)
 
@@ -60,17 +63,25 @@ pub fn Network.remove(edit self, name: Str) {
   claim not @ports.has(name)
   claim keeps_other_ports(old self, self, name)
 
+  if not @ports.has(name) { return }
+  _ = @names.remove(@position_of(name))
   _ = @ports.swap_remove(name)
-  @names.retain(other => other != name)
 }
 
 // Returns where this name is in `names`, or where it would go.
 pub fn Network.position_of(self, name: Str) -> Size {
+  claim result <= @names.size
+  claim if @ports.has(name) { @names.get(result) == name }
+
   key = (sort_key(name), name)
   @names.partition_point(other => (sort_key(other), other[..]) < key)
 }
 
-pub fn Network.frame_count(self) -> Int { @ports.map((_, port) => port.frames.size()).sum() }
+pub fn Network.frame_count(self) -> Int {
+  claim result == @ports.values().sum(port => port.frames.values.size)
+
+  @ports.map((_, port) => port.frames.size()).sum()
+}
 
 pub fn Network.open_count(self) -> Int {
   claim result == @ports.values()
