@@ -14,11 +14,25 @@ pub type Feed {
   pub readonly bad_line_count: Size = 0,
   pub readonly first_bad_line: BadLine? = none,
 }
+  // The screen warns whenever there's a first bad line.
+  claim (@first_bad_line is none) == (@bad_line_count == 0)
+
+// Returns true for a line that has to be either kept as a frame or counted as bad.
+pub spec fn must_count(news: News) -> Bool { news is :line(line) and not frame.is_ignored(line) }
 
 pub fn Feed.new() -> Feed { Feed {} }
 
 // Returns the frame that the news reports, if any.
 pub fn Feed.receive(edit self, news: News) -> Report? {
+  claim @bad_line_count == old @bad_line_count + Int(must_count(news) and result is none)
+  claim result is none or must_count(news)
+  claim if news is :line(line) and frame.parse(line) returns parsed { result == parsed }
+  claim @state == match news {
+    :line(_) => old @state
+    :ended => State.ended
+    :failed(reason) => State.failed(reason)
+  }
+
   match news {
     :line(line) => return @read_line(line)
     :ended => @state = :ended

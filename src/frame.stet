@@ -16,8 +16,16 @@ pub table Problem | message: Str {
 
 const blank = ascii_set(" \t")
 
+// A blank line or a comment, which are all that may be skipped without a warning.
+pub spec fn is_ignored(line: [u8]) -> Bool {
+  first = line.find_where(byte => not byte.is_space()) else return true
+  line[first] == '#'
+}
+
 // Reads `TIME PORT KIND [DETAIL]`. Returns none for a blank line or a comment.
 pub fn parse(line: [u8]) -> Report? {
+  claim (succeeds and result is none) == is_ignored(line)
+
   content = line.trim()
   if content.is_empty() or content.starts_with("#") { return none }
 
