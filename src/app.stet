@@ -4,7 +4,7 @@ import ./frame { Millis }
 import ./history { History, QuietGap }
 import ./jump { Search }
 import ./listing { Listing }
-import ./network { Network }
+import ./network { Network, keeps_other_ports }
 
 // A port, and a time within one of its episodes. Unlike a row's number, these mean the same
 // episode after new frames have added others or joined it to its neighbor.
@@ -13,22 +13,36 @@ pub data Selection { port_name: Text, at: Millis }
 pub type App {
   pub readonly network: Network,
   pub readonly feed: Feed = Feed.new(),
-  // This is none only while there are no ports.
   pub readonly selection: Selection? = none,
   // The selected episode's frames, while it's opened.
   pub readonly listing: Listing? = none,
   pub is_confirming_removal: Bool = false,
   pub search: Search? = none,
 }
+  // While there are any ports, one of them is selected, at the time of one of its frames.
+  claim match @selection {
+    some(selection) => is_at_a_frame(@network, selection)
+    none => @network.names.is_empty()
+  }
+
+spec fn is_at_a_frame(network: Network, selection: Selection) -> Bool {
+  network.ports.get(selection.port_name) is some(port)
+    and history.has_frame_at(port.frames.values, selection.at)
+}
 
 pub fn App.new(gap: QuietGap) -> App { App { network: Network.new(gap) } }
 
 pub fn App.receive(edit self, batch: [News]) {
+  // Arrivals don't move the selection.
+  claim old @selection is none or @selection == old @selection
+
   for news in batch {
+    invariant if @selection is some(selection) { is_at_a_frame(@network, selection) }
+
     if @feed.receive(news) is some(report) { @network.add(report.port_name, report.frame) }
   }
 
-  if @selection is none and not @network.names.is_empty() { @select_port(0) }
+  if @selection is none and not @network.names.is_empty() { @selection = first_choice(@network, 0) }
   row = @episode_row()
   if @selection is some(selection) and edit @listing is some(listing) {
     listing.catch_up(@network.ports[selection.port_name], row)
@@ -39,42 +53,83 @@ pub fn App.receive(edit self, batch: [News]) {
 pub fn App.port(self) -> read History? { @network.ports[(try @selection).port_name] }
 
 pub fn App.port_row(self) -> Size {
+  claim if @selection is some(selection) { @network.names.get(result) == selection.port_name }
+
   selection = @selection else return 0
   @network.position_of(selection.port_name)
 }
 
 pub fn App.episode_row(self) -> Size {
+  claim if @selection is some(selection) {
+    port = @network.ports[selection.port_name]
+    result < port.timeline.size
+      and port.episode(result).first <= selection.at <= port.episode(result).last
+  }
+
   selection = @selection else return 0
+  proof history.time_finds_episode(@network.ports[selection.port_name], selection.at)
   @network.ports[selection.port_name].position_at(selection.at)
 }
 
-// Selects a port, and its first open episode if it has one.
 pub fn App.select_port(edit self, row: Size) {
+  claim @selection?.port_name == @network.names[row] and identical(@network, old @network)
+
   @close_episode()
-  port_name = @network.names[row]
-  port = @network.ports[port_name]
+  @selection = first_choice(@network, row)
+}
+
+// Returns the first open episode of the port in this row, or else its first episode.
+fn first_choice(network: Network, row: Size) -> Selection {
+  claim result.port_name == network.names[row] and is_at_a_frame(network, result)
+
+  port_name = network.names[row]
+  port = network.ports[port_name]
   first_open = port.timeline.find_where(id => not port.episodes.at(id).is_acknowledged)
-  @selection = Selection { port_name, at: port.episode(first_open else 0).first }
+  Selection { port_name, at: port.episode(first_open else 0).first }
 }
 
 pub fn App.select_episode(edit self, row: Size) {
+  claim @selection?.port_name == (old @selection)?.port_name and identical(@network, old @network)
+  claim @selection is none or @episode_row() == row
+
   @close_episode()
   edit selection = @selection else return
   selection.at = @network.ports[selection.port_name].episode(row).first
 }
 
 pub fn App.acknowledge(edit self) {
+  // The selected episode gets the mark, and no other does.
+  claim @selection == old @selection
+  claim if @selection is some(selection) {
+    name = selection.port_name
+    history.marks_only((old @network).ports[name], @network.ports[name], (old self).episode_row())
+      and keeps_other_ports(old @network, @network, name)
+  }
+
   selection = @selection else return
   @network.acknowledge(selection.port_name, @episode_row())
 }
 
 // Removes the selected port, and selects its neighbor.
 pub fn App.remove_port(edit self) {
+  claim if old @selection is some(selection) {
+    not @network.ports.has(selection.port_name)
+      and keeps_other_ports(old @network, @network, selection.port_name)
+  }
+
+  // That's the next port, or the one before if there's no next.
+  claim if old @selection is not none {
+    (names, row) = ((old @network).names, (old self).port_row())
+    @selection?.port_name == (names.get(row + 1) else names.get(row - 1))
+  }
+
   row = @port_row()
-  selection = @selection.take() else return
   @close_episode()
+  selection = @selection.take() else return
   @network.remove(selection.port_name)
-  if not @network.names.is_empty() { @select_port(min(row, @network.names.size - 1)) }
+  if not @network.names.is_empty() {
+    @selection = first_choice(@network, min(row, @network.names.size - 1))
+  }
 }
 
 pub fn App.open_episode(edit self) { @listing = Listing.new(@port() else return, @episode_row()) }

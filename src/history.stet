@@ -58,7 +58,7 @@ pub type History {
   // The running count is right.
   claim @acknowledged_count == @episodes.values.count(episode => episode.is_acknowledged)
 
-spec fn has_frame_at(frames: [Frame], at: Int) -> Bool {
+pub spec fn has_frame_at(frames: [Frame], at: Int) -> Bool {
   any one in frames { one.at == at }
 }
 
@@ -141,6 +141,16 @@ pub proof fn ends_are_members(port: History, id: Id<Episode>, at: Millis) {
   spec member = port.frames.id_at(port.frames.values.find_where(one => one.at == at) else 0)
   prove port.grouping.owner_of(member) == id
   prove port.grouping.members_of(id).has(member)
+}
+
+// A frame's time finds the episode that has it.
+pub proof fn time_finds_episode(port: History, at: Millis) {
+  require has_frame_at(port.frames.values, at)
+  claim port.position_at(at) < port.timeline.size
+  claim port.episode(port.position_at(at)).first <= at <= port.episode(port.position_at(at)).last
+
+  spec member = port.frames.id_at(port.frames.values.find_where(one => one.at == at) else 0)
+  prove port.grouping.owner_of(member) is some(id) and port.timeline.has(id)
 }
 
 pub fn History.new(gap: QuietGap) -> History { History { gap } }

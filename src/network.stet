@@ -20,7 +20,7 @@ pub type Network {
 
 spec fn is_listed_before(a: Str, b: Str) -> Bool { (sort_key(a), a) < (sort_key(b), b) }
 
-spec fn keeps_other_ports(was: Network, now: Network, name: Str) -> Bool {
+pub spec fn keeps_other_ports(was: Network, now: Network, name: Str) -> Bool {
   now.gap == was.gap and every other: Text {
     other == name or identical(now.ports.get(other), was.ports.get(other))
   }
@@ -61,6 +61,11 @@ pub fn Network.acknowledge(edit self, name: Str, position: Size) {
 // Removes a port, with its episodes and their frames.
 pub fn Network.remove(edit self, name: Str) {
   claim not @ports.has(name)
+  claim if (old @ports).has(name) {
+    row = (old self).position_of(name)
+    @names == (old @names)[..row] + (old @names)[row + 1..]
+  }
+
   claim keeps_other_ports(old self, self, name)
 
   if not @ports.has(name) { return }
