@@ -1,10 +1,10 @@
 // The console's state, and what the technician can do to it. It knows nothing about the screen.
-import ./feed { Feed, News }
+import ./feed { Feed, News, must_count }
 import ./frame { Millis }
 import ./history { History, QuietGap }
 import ./jump { Search }
 import ./listing { Listing }
-import ./network { Network, keeps_other_ports }
+import ./network { Network, adds_to_port, keeps_other_ports, total_frames }
 
 // A port, and a time within one of its episodes. Unlike a row's number, these mean the same
 // episode after new frames have added others or joined it to its neighbor.
@@ -36,10 +36,16 @@ pub fn App.receive(edit self, batch: [News]) {
   // Arrivals don't move the selection.
   claim old @selection is none or @selection == old @selection
 
-  for news in batch {
+  // Each line but a blank one or a comment is kept as a frame, or else counted as bad.
+  claim counted(@feed, @network)
+    == counted(old @feed, old @network) + batch.count(news => must_count(news))
+
+  for done, news in batch {
+    invariant counted(@feed, @network)
+      == counted(old @feed, old @network) + batch[..done].count(one => must_count(one))
     invariant if @selection is some(selection) { is_at_a_frame(@network, selection) }
 
-    if @feed.receive(news) is some(report) { @network.add(report.port_name, report.frame) }
+    take_in(edit @feed, edit @network, news)
   }
 
   if @selection is none and not @network.names.is_empty() { @selection = first_choice(@network, 0) }
@@ -48,6 +54,21 @@ pub fn App.receive(edit self, batch: [News]) {
     listing.catch_up(@network.ports[selection.port_name], row)
   }
 }
+
+fn take_in(edit feed: Feed, edit network: Network, news: News) {
+  claim counted(feed, network) == counted(old feed, old network) + Int(must_count(news))
+
+  // A good line adds its frame to the port that it names, and nothing else changes a port.
+  claim if news is :line(line) and frame.parse(line) returns some(report) {
+    adds_to_port(old network, network, report.port_name, report.frame)
+  } else {
+    identical(network, old network)
+  }
+
+  if feed.receive(news) is some(report) { network.add(report.port_name, report.frame) }
+}
+
+spec fn counted(feed: Feed, network: Network) -> Int { total_frames(network) + feed.bad_line_count }
 
 // Returns the selected port's history.
 pub fn App.port(self) -> read History? { @network.ports[(try @selection).port_name] }

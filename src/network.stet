@@ -26,18 +26,25 @@ pub spec fn keeps_other_ports(was: Network, now: Network, name: Str) -> Bool {
   }
 }
 
+// The frame goes to its own port, which keeps its frames, and the marks of its other episodes.
+pub spec fn adds_to_port(was: Network, now: Network, name: Str, added: Frame) -> Bool {
+  keeps_other_ports(was, now, name)
+    and now.ports.get(name) is some(port)
+    and match was.ports.get(name) {
+      some(before) => history.adds_only(before, port, added)
+      none => port.frames.values == [added] and port.acknowledged_count == 0
+    }
+}
+
+pub spec fn total_frames(network: Network) -> Int {
+  network.ports.values().sum(port => port.frames.values.size)
+}
+
 pub fn Network.new(gap: QuietGap) -> Network { Network { gap } }
 
 pub fn Network.add(edit self, name: Str, take frame: Frame) {
-  // The frame goes to its own port, which keeps its frames, and the marks of its other episodes.
-  claim @ports.get(name) is some(port)
-    and if (old @ports).get(name) is some(was) {
-      history.adds_only(was, port, old frame)
-    } else {
-      port.frames.values == [old frame] and port.acknowledged_count == 0
-    }
-
-  claim keeps_other_ports(old self, self, name)
+  claim adds_to_port(old self, self, name, old frame)
+  claim total_frames(self) == total_frames(old self) + 1
 
   if not @ports.has(name) {
     @names.insert(@position_of(name), name)
@@ -83,7 +90,7 @@ pub fn Network.position_of(self, name: Str) -> Size {
 }
 
 pub fn Network.frame_count(self) -> Int {
-  claim result == @ports.values().sum(port => port.frames.values.size)
+  claim result == total_frames(self)
 
   @ports.map((_, port) => port.frames.size()).sum()
 }
