@@ -4,6 +4,7 @@
 - **What does a capture look like?** SPEC.md gives no format. The program reads text with one frame on each line, `TIME PORT KIND [DETAIL]`, and doesn't read pcap.
 - **Does "consecutive" mean by arrival or by time?** By time. A frame that arrives late goes where its timestamp puts it, and may join two episodes into one.
 - **Does an acknowledged episode stay so when it gets another frame?** No, it's open again, since nobody has explained that frame.
+- **What about a frame that arrives just before I press `a`?** It's acknowledged with the rest, even if there was no time to see it, and so is an episode that it has joined to mine. Only a frame that the console takes in after the key reopens the episode.
 - **What if a removed port reports another error?** It comes back, with only the new frames, since a port that still has errors wasn't decommissioned.
 - **Should acknowledgements and removals outlast the program?** SPEC.md doesn't ask for that, so nothing is saved, and the capture is never changed.
 
@@ -21,7 +22,7 @@
 - Times run from the year 0 to 9999, are rounded down to a millisecond, and are shown in UTC.
 - Two identical lines are two frames. Frames of the same millisecond are listed as they arrived.
 - A port's name is case-sensitive, but ports are listed without regard to case, and with eth2 before eth10.
-- The selection stays on its port, episode and frame as others arrive. Choosing a port selects its first open episode.
+- The selection stays on its port, episode and frame as others arrive. Choosing a port selects its first open episode, or its first episode if none is open.
 - `n`, `p`, `/` and `d` don't work while an episode's frames are shown.
 - A file is read up to the size that it had at the start. The header says `live` until the input ends, and then `ended` or `failed`, and the screen stays up.
 - The exit code is 0 after `q`, 130 after Ctrl-C, 1 if the input couldn't be read or there's no terminal, and 2 for a wrong command line.

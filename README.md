@@ -27,13 +27,32 @@ Each line is one frame, `TIME PORT KIND [DETAIL]`. TIME is RFC 3339, or millisec
 Everything is kept in memory, and nothing is saved. A million frames load in about 1.5 seconds and take about 200 MB. Episodes that arrive newest first are slower: 100,000 on one port take about a second, but a million take minutes, so sort such a capture first.
 
 ## What's proved
-These hold for any frames, in any order (src/history.stet and src/network.stet):
+These hold for any frames, in any order.
+
+Episodes and ports (src/history.stet and src/network.stet):
 - Two consecutive frames of a port are in the same episode exactly when they're at most the quiet gap apart.
 - A frame that's added goes to its own port, which keeps those that it had. Every frame is in exactly one of that port's episodes.
+- An episode starts at its earliest frame and ends at its latest, so none is empty.
 - No episode points at a missing frame, and no frame is in a missing episode, whatever is acknowledged or removed.
-- The open and acknowledged counts are the numbers of such episodes, and the acknowledged count never exceeds the total.
-- Acknowledging marks the episode that it's given and no other. An episode that gains a frame is open.
-- A removed port is gone. Adding to a port, acknowledging in it or removing it leaves the other ports as they were.
+- The counts of open and acknowledged episodes, of ports and of frames are right, and the acknowledged count never exceeds the total.
+- An episode that gains a frame is open. One that's more than the quiet gap from the new frame keeps its frames, and its acknowledgement.
+- Adding to a port, acknowledging in it or removing it leaves the other ports as they were.
+
+The selection (src/app.stet):
+- While there are any ports, an episode that exists is selected, and arriving frames don't move the selection off it.
+- Acknowledging marks the selected episode and no other.
+- Removing takes the selected port and no other. The next port is then selected, or the one before if there's no next.
+
+The input (src/frame.stet, src/feed.stet and src/app.stet):
+- Each line that reaches the console is kept as a frame or counted as bad, unless it's blank or a comment.
+- Taking in a good line adds its frame to the port that the parser read from it. Taking in any other line changes no port.
+
+The proofs stop at the console's state, and say nothing about keys or drawing. They don't rule out a panic, and those about ports assume that working out a name's place in the list returns.
 
 ## What's only tested
-Reading and parsing the input, reporting bad lines, and all of the screen: which episode or port a key acts on, the order of ports and frames, an episode's start and length, jumping, and drawing the counts. That a new frame leaves its port's other acknowledgements alone is tested too, against a plain model. The screen's lookups are checked at run time.
+- **Reading:** that every line of a file or a pipe reaches the console, which lines are good, and what's read from them.
+- **Batches:** that the console changes the ports in no other way while it takes in several lines at once.
+- **The screen:** which action each key calls, what's drawn, the warnings, the opened episode's list of frames, the order of ports and jumping. src/screen.tests compares the screen with a plain model, while frames arrive between random keys. Scrolling, searching and keys that race with a live feed have examples.
+- **The built program:** test/run.stet gives it a million frames and a real pipe.
+
+The lookups of rows, ports and frames that the screen makes are checked at run time, and one that fails ends the program.
