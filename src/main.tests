@@ -159,6 +159,14 @@ test "README.md's second example shows it as a live feed" {
   expect last_screen().contains("3 ports  11 frames  gap 500ms  live")
 }
 
+test "a capture whose lines end in a carriage return alone isn't passed off as clean" {
+  run_as_written()
+  Fs.files["errors.log"] =
+    each(sample_capture.replace("\n", "\r"), concat(["0 e crc len=64\r9000 e crc len=64\r"]))
+  Stdin.after(1s, "q")
+  expect main() == 0 and last_screen().contains("Skipped 1 bad line. Line 1:")
+}
+
 test "input that can't be read is reported on the screen and at the end" {
   run_as_written()
   io.make_folders("captures")
