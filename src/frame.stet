@@ -19,12 +19,24 @@ const blank = ascii_set(" \t")
 // A blank line or a comment, which are all that may be skipped without a warning.
 pub spec fn is_ignored(line: [u8]) -> Bool {
   first = line.find_where(byte => not byte.is_space()) else return true
-  line[first] == '#'
+  line[first] == '#' and not runs_on(line)
+}
+
+// Returns true if a carriage return has text on both sides, so that this is really several lines.
+spec fn runs_on(line: [u8]) -> Bool {
+  any at in 0..line.size {
+    line[at] == '\r'
+      and (any before in 0..at { not line[before].is_space() })
+      and (any after in at..line.size { not line[after].is_space() })
+  }
 }
 
 // Reads `TIME PORT KIND [DETAIL]`. Returns none for a blank line or a comment.
 pub fn parse(line: [u8]) -> Report? {
   claim (succeeds and result is none) == is_ignored(line)
+
+  // No other line can hide in a comment or in a frame's text.
+  claim if runs_on(line) { fails }
 
   content = line.trim()
   if content.is_empty() or content.starts_with("#") { return none }
