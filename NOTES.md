@@ -19,6 +19,7 @@
 
 ## Other rules
 - A bad line is skipped. The screen counts those lines, and gives the number of the first and what's wrong with it.
+- A line ends in LF or CR LF, and one with a carriage return in the middle is bad, even if it's a comment. A live feed's line isn't taken until it has ended, so a feed that has only carriage returns shows nothing until it closes.
 - Times run from the year 0 to 9999, are rounded down to a millisecond, and are shown in UTC.
 - Two identical lines are two frames. Frames of the same millisecond are listed as they arrived.
 - A port's name is case-sensitive, but ports are listed without regard to case, and with eth2 before eth10.

@@ -12,6 +12,7 @@ pub table Problem | message: Str {
   too_short       | "expected TIME PORT KIND"
   bad_time        | "the time isn't milliseconds or RFC 3339"
   bad_port        | "the port's name isn't UTF-8"
+  stray_return    | "a carriage return has no line feed after it"
 }
 
 const blank = ascii_set(" \t")
@@ -39,6 +40,7 @@ pub fn parse(line: [u8]) -> Report? {
   claim if runs_on(line) { fails }
 
   content = line.trim()
+  if content.has('\r') { fail Problem.stray_return }
   if content.is_empty() or content.starts_with("#") { return none }
 
   (stamp, after_stamp) = first_word(content)

@@ -26,11 +26,22 @@ test "a damaged line says what's wrong with it" {
   expect parse(concat(["1 eth", [0xff], " crc"])) fails :bad_port
 }
 
+test "carriage returns are only allowed around a line" {
+  expect parse(each("\r1 eth0 crc", "1 eth0 crc\r\r")) == parse("1 eth0 crc")
+  expect parse(each("1 eth0 crc a\rb", "# a\r1 eth0 crc")) fails :stray_return
+}
+
 test "bad bytes in a detail don't lose the frame" {
   expect parse(concat(["1 eth0 crc a", [0xff]]))?.frame.detail == "a\u{fffd}"
 }
 
 test "whatever follows a good time is read or refused" (at: Millis, rest: List<u8>) {
-  report = parse(concat(["{at} e", rest, " crc"])) catch :bad_port { return }
+  line = concat(["{at} e", rest, " crc"])
+  if rest.has('\r') {
+    expect parse(line) fails :stray_return
+    return
+  }
+
+  report = parse(line) catch :bad_port { return }
   expect report is some(found) and found.frame.at == at and found.port_name.starts_with("e")
 }

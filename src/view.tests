@@ -26,6 +26,7 @@ fn line_with(problem: Problem) -> List<u8> {
     :too_short => concat(["1 eth0"])
     :bad_time => concat(["noon eth0 crc"])
     :bad_port => concat(["1 eth", [0xff], " crc"])
+    :stray_return => concat(["1 eth0 crc\r2 eth0 crc"])
   }
 }
 
