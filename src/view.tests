@@ -241,6 +241,13 @@ test "/ jumps to a port by part of its name" {
   expect desk.selected() == "{name} 1 0" and not desk.session.has_quit()
 }
 
+test "a port's whole name goes to that port, though another differs only in case or accents" {
+  var desk = Desk.new("0 Eth1/1 crc\n0 eth1/1 crc\n0 e1 crc\n0 é1 crc")
+  name = each("Eth1/1", "eth1/1", "e1", "é1")
+  desk.press("/{name}\r")
+  expect desk.selected() == "{name} 1 0"
+}
+
 test "the arrows choose among the matches, even as more arrive" {
   var desk = Desk.new(switch)
   desk.press("/edge{down}")
