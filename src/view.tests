@@ -248,6 +248,27 @@ test "a port's whole name goes to that port, though another differs only in case
   expect desk.selected() == "{name} 1 0"
 }
 
+// There are few of these, so that names are often alike, or part of one another.
+table NamePart | text: Str {
+  small        | "e"
+  capital      | "E"
+  accented     | "é"
+  digit        | "1"
+  slash        | "/"
+}
+
+type NameParts = List<NamePart> where 1 <= it.size <= 4
+type Names = List<NameParts> where 1 <= it.size <= 8
+
+test "every port can be reached by typing its whole name" (drawn: Names) {
+  names = drawn.map(parts => parts.map(part => part.text).join(""))
+  var desk = Desk.new(names.map(name => "0 {name} crc").join("\n"))
+  for name in names {
+    desk.press("/{name}\r")
+    expect desk.app.selection?.port_name == name
+  }
+}
+
 test "the arrows choose among the matches, even as more arrive" {
   var desk = Desk.new(switch)
   desk.press("/edge{down}")
