@@ -23,6 +23,7 @@
 - Times run from the year 0 to 9999, are rounded down to a millisecond, and are shown in UTC.
 - Two identical lines are two frames. Frames of the same millisecond are listed as they arrived.
 - A port's name is case-sensitive, but ports are listed without regard to case, and with eth2 before eth10.
+- A jump matches the typed letters in order. It ignores accents, and case unless I type a capital, but a port's whole name is always the best match.
 - The selection stays on its port, episode and frame as others arrive. Choosing a port selects its first open episode, or its first episode if none is open.
 - `n`, `p`, `/` and `d` don't work while an episode's frames are shown.
 - A file is read up to the size that it had at the start. The header says `live` until the input ends, and then `ended` or `failed`, and the screen stays up.

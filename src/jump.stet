@@ -14,7 +14,7 @@ pub fn dialog(edit search: Search, names: [Text]) -> Outcome {
     is_entered = ui.text_input("name", edit search.typed, placeholder: "part of its name")
     if ui.has_changed("typed", search.typed) { search.chosen = none }
 
-    matches = fuzzy.query(search.typed).best_match_indexes(names, names.size)
+    matches = best_matches(search.typed, names)
     if matches.is_empty() {
       ui.label("No port matches.", style: Style { color: :yellow })
     } else {
@@ -32,4 +32,12 @@ pub fn dialog(edit search: Search, names: [Text]) -> Outcome {
   })
 
   outcome
+}
+
+// Returns the indexes of the names that match, with the best first.
+fn best_matches(typed: Str, names: [Text]) -> List<Size> {
+  matches = fuzzy.query(typed).best_match_indexes(names, names.size)
+
+  // A fuzzy search can't tell eth0 from ETH0, so the very name that was typed goes first.
+  matches.sorted_by(index => names[index] != typed)
 }
