@@ -63,4 +63,15 @@ fn main() {
   // The feed keeps its pipe open with blank lines, until the program has gone.
   io.save("live.sh", `(echo 0 eth0 crc; while sleep 0.1 && echo; do :; done) | "$PROGRAM"`)
   play("sh live.sh", [("", "1 frame  gap 5000ms  live"), ("\ra", "0 open  1 acknowledged")])
+
+  // Standard input isn't the keyboard here either, though a file is named.
+  io.save("small.log", "0 eth0 crc\n")
+  for line in [
+    `echo small.log | xargs "$PROGRAM"`,
+    `echo 1 other crc | "$PROGRAM" small.log`,
+    `cat small.log | "$PROGRAM" /dev/stdin`,
+  ] {
+    io.save("named.sh", line)
+    play("sh named.sh", [("", "1 frame  gap 5000ms  ended"), ("\r\r", "Episode of eth0")])
+  }
 }
