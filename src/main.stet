@@ -79,6 +79,9 @@ fn run(capture: Path?, gap: QuietGap) -> ui.Ending {
   with Inbox = Queue<News>.new(max_unread_lines) {
     if capture is some(path) {
       var reader = io.reader(path)
+
+      // Standard input may be redirected even so. The path may name it, so that's opened first.
+      if not Terminal.is_terminal(:input) { _ = terminal.take_over_input() }
       run_on_screen(gap, arrival => read_input(edit reader, arrival))
     } else {
       piped = terminal.take_over_input()
