@@ -77,3 +77,10 @@ test "a new frame reopens its own episode, and no other" {
   history.add(Frame { at, kind: "crc" })
   expect history.marks() == marks and history.open_count() == 1
 }
+
+// Quadratic work on this many would go far over a test's limit of steps.
+const many = 150_000
+
+test "many episodes that arrive newest first don't take quadratic time" {
+  expect history_of(0, List.filled_by(many, at => Millis(-at))).open_count() == many
+}
