@@ -1,3 +1,5 @@
+import random
+
 fn history_of(gap: QuietGap, times: [Millis]) -> History {
   var history = History.new(gap)
   for at in times { history.add(Frame { at, kind: "crc" }) }
@@ -81,6 +83,24 @@ test "a new frame reopens its own episode, and no other" {
 // Quadratic work on this many would go far over a test's limit of steps.
 const many = 150_000
 
-test "many episodes that arrive newest first don't take quadratic time" {
-  expect history_of(0, List.filled_by(many, at => Millis(-at))).open_count() == many
+type Order = oldest_first | newest_first | shuffled | one_capture_after_another
+
+fn many_times(order: Order, step: Int) -> List<Millis> {
+  var times = List.filled_by(many, index => Millis(index * step)), rng = random.new(1)
+  match order {
+    :oldest_first => {}
+    :newest_first => times.reverse()
+    :shuffled => rng.shuffle(edit times)
+    :one_capture_after_another => times.sort_by(at => at / step % 2)
+  }
+
+  times
+}
+
+test "no order of many separate episodes takes quadratic time" {
+  expect history_of(10, many_times(each(Order.all), 11)).open_count() == many
+}
+
+test "no order of many frames that join into one episode takes quadratic time" {
+  expect history_of(10, many_times(each(Order.all), 10)).open_count() == 1
 }
