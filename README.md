@@ -24,7 +24,7 @@ Each line is one frame, `TIME PORT KIND [DETAIL]`. TIME is RFC 3339, or millisec
 | `d`, then `y` | Remove the port |
 | `q` | Quit |
 
-Everything is kept in memory, and nothing is saved. A million frames load in about 1.5 seconds and take about 200 MB. Episodes that arrive newest first are slower: 100,000 on one port take about a second, but a million take minutes, so sort such a capture first.
+Everything is kept in memory, and nothing is saved. A million frames load in about 2 seconds and take about 230 MB, or in about 7 seconds if they're shuffled.
 
 ## What's proved
 These hold for any frames, in any order.

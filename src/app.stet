@@ -105,8 +105,7 @@ fn first_choice(network: Network, row: Size) -> Selection {
 
   port_name = network.names[row]
   port = network.ports[port_name]
-  first_open = port.timeline.find_where(id => not port.episodes.at(id).is_acknowledged)
-  Selection { port_name, at: port.episode(first_open else 0).first }
+  Selection { port_name, at: port.episode(port.first_open() else 0).first }
 }
 
 pub fn App.select_episode(edit self, row: Size) {

@@ -3,6 +3,7 @@ must only panic explicitly
 
 import idmap { Groups, Id, IdMap }
 import ./frame { Frame, Millis }
+import ./rows { Rows }
 
 // The longest silence, in milliseconds, that doesn't end an episode.
 pub type QuietGap = Int where 0 <= it
@@ -16,7 +17,7 @@ pub type History {
   pub readonly episodes: IdMap<Episode> = IdMap.new(),
   pub readonly grouping: Groups<Episode, Frame> = Groups.new(),
   // The episodes, from the earliest to the latest.
-  pub readonly timeline: List<Id<Episode>> = [],
+  pub readonly timeline: Rows<Id<Episode>> = Rows.new(),
   pub readonly acknowledged_count: Size = 0,
 }
   // No episode points at a missing frame, and no frame is in a missing episode.
@@ -26,16 +27,16 @@ pub type History {
     if @frames.has(id) { @grouping.owner_of(id) is not none }
   }
   // The timeline lists every episode once.
-  claim every id in @timeline { @episodes.has(id) }
+  claim every id in @timeline.items { @episodes.has(id) }
   claim every id: Id<Episode> {
-    if @episodes.has(id) { @timeline.has(id) }
+    if @episodes.has(id) { @timeline.items.has(id) }
   }
   claim @timeline.size == @episodes.values.size
   // The episodes are in order, with more than the quiet gap between them.
-  claim every id in @timeline { @episodes.at(id).first <= @episodes.at(id).last }
+  claim every id in @timeline.items { @episodes.at(id).first <= @episodes.at(id).last }
   claim every j in 0..@timeline.size {
     every i in 0..j {
-      @episodes.at(@timeline[j]).first - @episodes.at(@timeline[i]).last > @gap
+      @episodes.at(@timeline.items[j]).first - @episodes.at(@timeline.items[i]).last > @gap
     }
   }
   // Each frame is within its episode's times.
@@ -45,10 +46,10 @@ pub type History {
     }
   }
   // An episode starts and ends with a frame, so none is empty.
-  claim every id in @timeline { has_frame_at(@frames.values, @episodes.at(id).first) }
-  claim every id in @timeline { has_frame_at(@frames.values, @episodes.at(id).last) }
+  claim every id in @timeline.items { has_frame_at(@frames.values, @episodes.at(id).first) }
+  claim every id in @timeline.items { has_frame_at(@frames.values, @episodes.at(id).last) }
   // Until an episode's last frame, the next frame is never more than the quiet gap away.
-  claim every id in @timeline {
+  claim every id in @timeline.items {
     every at: Int {
       if @episodes.at(id).first - @gap <= at < @episodes.at(id).last {
         has_frame_soon(@frames.values, at, @gap)
@@ -81,14 +82,14 @@ pub spec fn adds_only(was: History, now: History, added: Frame) -> Bool {
 
 // An episode that's still acknowledged was so before, and has gained no frame.
 pub spec fn reopens_for_new_frames(was: History, now: History) -> Bool {
-  every id in now.timeline {
+  every id in now.timeline.items {
     if now.episodes.at(id).is_acknowledged { is_untouched(was, now, id) }
   }
 }
 
 // An episode that's more than the quiet gap from this time keeps its frames and its mark.
 pub spec fn keeps_distant_episodes(was: History, now: History, at: Int) -> Bool {
-  every id in was.timeline {
+  every id in was.timeline.items {
     is_near(was.episodes.at(id), at, was.gap) or is_untouched(was, now, id)
   }
 }
@@ -104,8 +105,8 @@ pub spec fn marks_only(was: History, now: History, position: Int) -> Bool {
   now.gap == was.gap
     and identical(now.frames, was.frames)
     and identical(now.grouping, was.grouping)
-    and now.timeline == was.timeline
-    and every row, id in now.timeline {
+    and now.timeline.items == was.timeline.items
+    and every row, id in now.timeline.items {
       before = was.episodes.at(id)
       now.episodes.at(id)
         == Episode { ..before, is_acknowledged: before.is_acknowledged or row == position }
@@ -150,7 +151,7 @@ pub proof fn time_finds_episode(port: History, at: Millis) {
   claim port.episode(port.position_at(at)).first <= at <= port.episode(port.position_at(at)).last
 
   spec member = port.frames.id_at(port.frames.values.find_where(one => one.at == at) else 0)
-  prove port.grouping.owner_of(member) is some(id) and port.timeline.has(id)
+  prove port.grouping.owner_of(member) is some(id) and port.timeline.items.has(id)
 }
 
 pub fn History.new(gap: QuietGap) -> History { History { gap } }
@@ -165,14 +166,23 @@ pub fn History.open_count(self) -> Int {
 pub fn History.episode(self, position: Size) -> read Episode {
   require position < @timeline.size
 
-  @episodes.at(@timeline[position])
+  @episodes.at(@timeline.at(position))
 }
 
 // Returns the frames of the episode at this position, in no particular order.
 pub fn History.members(self, position: Size) -> [Id<Frame>] {
   require position < @timeline.size
 
-  @grouping.members_of(@timeline[position])
+  @grouping.members_of(@timeline.at(position))
+}
+
+// Returns the position of the earliest episode that's open.
+pub fn History.first_open(self) -> Size? {
+  for position in 0..@timeline.size {
+    if not @episode(position).is_acknowledged { return position }
+  }
+
+  none
 }
 
 // Returns the position of the first episode that isn't over by this time, or else the timeline's
@@ -180,10 +190,10 @@ pub fn History.members(self, position: Size) -> [Id<Frame>] {
 pub fn History.position_at(self, at: Millis) -> Size {
   claim result <= @timeline.size
   claim every i in 0..@timeline.size {
-    (i < result) == (at - @episodes.at(@timeline[i]).last > @gap)
+    (i < result) == (at - @episodes.at(@timeline.items[i]).last > @gap)
   }
 
-  @timeline.partition_point(id => at - @episodes.at(id).last > @gap)
+  @timeline.size.partition_point(position => at - @episode(position).last > @gap)
 }
 
 pub fn History.acknowledge(edit self, position: Size) {
@@ -191,7 +201,7 @@ pub fn History.acknowledge(edit self, position: Size) {
 
   claim marks_only(old self, self, position)
 
-  edit episode = @episodes.at(@timeline[position])
+  edit episode = @episodes.at(@timeline.at(position))
   if episode.is_acknowledged { return }
   episode.is_acknowledged = true
   @acknowledged_count += 1
@@ -228,7 +238,7 @@ fn History.extend_episode(edit self, position: Size, take frame: Frame) {
   proved require position == @position_at(frame.at) and @is_reached_from(position, frame.at)
   proved require not @is_reached_from(position + 1, frame.at)
 
-  id = @timeline[position]
+  id = @timeline.at(position)
   episode = @episodes.at(id)
   if episode.is_acknowledged { @acknowledged_count -= 1 }
   @episodes.at(id) = Episode {
@@ -243,7 +253,7 @@ fn History.extend_episode(edit self, position: Size, take frame: Frame) {
 fn History.join_episodes(edit self, position: Size, take frame: Frame) {
   proved require position == @position_at(frame.at) and @is_reached_from(position + 1, frame.at)
 
-  (earlier, later) = (@timeline[position], @timeline[position + 1])
+  (earlier, later) = (@timeline.at(position), @timeline.at(position + 1))
   joined = Episode { first: @episodes.at(earlier).first, last: @episodes.at(later).last }
   if @episodes.at(earlier).is_acknowledged { @acknowledged_count -= 1 }
   if @episodes.at(later).is_acknowledged { @acknowledged_count -= 1 }
@@ -257,7 +267,7 @@ fn History.join_episodes(edit self, position: Size, take frame: Frame) {
   _ = @episodes.remove(absorbed)
   prove @episodes.values.count(episode => episode.is_acknowledged)
     == counted - Int(was_acknowledged)
-  _ = @timeline.remove(if is_earlier_larger { position + 1 } else { position })
+  @timeline.remove(if is_earlier_larger { position + 1 } else { position })
 
   @episodes.at(kept) = joined
   @grouping.put(kept, @frames.add(frame))

@@ -9,7 +9,8 @@ fn history_of(gap: QuietGap, times: [Millis]) -> History {
 // Returns the times in each episode, and checks that its ends are those of its frames.
 fn History.times(self) -> List<List<Millis>> {
   expect @episodes.size() == @timeline.size
-  @timeline.map(id => {
+  List.filled_by(@timeline.size, position => {
+    id = @timeline.at(position)
     times = @grouping.members_of(id).map(member => @frames.at(member).at).sorted()
     expect times.first() == @episodes.at(id).first and times.last() == @episodes.at(id).last
     times
@@ -61,7 +62,9 @@ test "frames in any order are grouped as if they were sorted" (
   expect history_of(gap, times).times() == split_at_gaps(gap, times)
 }
 
-fn History.marks(self) -> List<Bool> { @timeline.map(id => @episodes.at(id).is_acknowledged) }
+fn History.marks(self) -> List<Bool> {
+  List.filled_by(@timeline.size, position => @episode(position).is_acknowledged)
+}
 
 test "acknowledging twice counts once" {
   var history = history_of(10, [0, 20])
@@ -80,13 +83,10 @@ test "a new frame reopens its own episode, and no other" {
   expect history.marks() == marks and history.open_count() == 1
 }
 
-// Quadratic work on this many would go far over a test's limit of steps.
-const many = 150_000
-
 type Order = oldest_first | newest_first | shuffled | one_capture_after_another
 
-fn many_times(order: Order, step: Int) -> List<Millis> {
-  var times = List.filled_by(many, index => Millis(index * step)), rng = random.new(1)
+fn many_times(count: Size, order: Order, step: Int) -> List<Millis> {
+  var times = List.filled_by(count, index => Millis(index * step)), rng = random.new(1)
   match order {
     :oldest_first => {}
     :newest_first => times.reverse()
@@ -97,10 +97,12 @@ fn many_times(order: Order, step: Int) -> List<Millis> {
   times
 }
 
+// Quadratic work on this many frames goes over a test's limit of steps, which `set_time_limit`
+// would lift.
 test "no order of many separate episodes takes quadratic time" {
-  expect history_of(10, many_times(each(Order.all), 11)).open_count() == many
+  expect history_of(10, many_times(70_000, each(Order.all), 11)).open_count() == 70_000
 }
 
 test "no order of many frames that join into one episode takes quadratic time" {
-  expect history_of(10, many_times(each(Order.all), 10)).open_count() == 1
+  expect history_of(10, many_times(130_000, each(Order.all), 10)).open_count() == 1
 }

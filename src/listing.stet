@@ -13,7 +13,7 @@ pub type Listing {
 
 // Lists the episode at this position, and selects its earliest frame.
 pub fn Listing.new(port: History, position: Size) -> Listing {
-  var listing = Listing { episode: port.timeline[position], selected: port.members(position)[0] }
+  var listing = Listing { episode: port.timeline.at(position), selected: port.members(position)[0] }
   listing.catch_up(port, position)
   listing.select(0)
   listing
@@ -22,8 +22,8 @@ pub fn Listing.new(port: History, position: Size) -> Listing {
 // Takes in the frames that the episode has gained. It's now at this position, and may have been
 // joined to others.
 pub fn Listing.catch_up(edit self, port: History, position: Size) {
-  if port.timeline[position] != @episode {
-    self = Listing { episode: port.timeline[position], selected: @selected }
+  if port.timeline.at(position) != @episode {
+    self = Listing { episode: port.timeline.at(position), selected: @selected }
   }
 
   // An episode's members are only ever added at the end.
