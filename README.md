@@ -46,12 +46,13 @@ The selection (src/app.stet):
 The input (src/frame.stet, src/feed.stet and src/app.stet):
 - Each line that reaches the console is kept as a frame or counted as bad, unless it's blank or a comment.
 - Taking in a good line adds its frame to the port that the parser read from it. Taking in any other line changes no port.
+- Taking in several lines at once loses no port or frame and acknowledges nothing. An episode that gains a frame is open, and one that no new frame is near keeps its acknowledgement.
 
 The proofs stop at the console's state, and say nothing about keys or drawing. They don't rule out a panic, and those about ports assume that working out a name's place in the list returns.
 
 ## What's only tested
 - **Reading:** that every line of a file or a pipe reaches the console, which lines are good, and what's read from them.
-- **Batches:** that the console changes the ports in no other way while it takes in several lines at once.
+- **Batches:** that the frames gained from several lines at once are just those of the lines. Their number is proved.
 - **The screen:** which action each key calls, what's drawn, the warnings, the opened episode's list of frames, the order of ports and jumping. src/screen.tests compares the screen with a plain model, while frames arrive between random keys. Scrolling, searching and keys that race with a live feed have examples.
 - **The built program:** test/run.stet gives it a million frames and a real pipe.
 

@@ -4,7 +4,9 @@ import ./frame { Millis }
 import ./history { History, QuietGap }
 import ./jump { Search }
 import ./listing { Listing }
-import ./network { Network, adds_to_port, keeps_other_ports, total_frames }
+import ./network {
+  Network, adds_to_port, gains_one_more, keeps_other_ports, only_gains, total_frames,
+}
 
 // A port, and a time within one of its episodes. Unlike a row's number, these mean the same
 // episode after new frames have added others or joined it to its neighbor.
@@ -40,12 +42,21 @@ pub fn App.receive(edit self, batch: [News]) {
   claim counted(@feed, @network)
     == counted(old @feed, old @network) + batch.count(news => must_count(news))
 
+  claim only_gains(old @network, @network)
+
   for done, news in batch {
+    invariant only_gains(old @network, @network)
     invariant counted(@feed, @network)
       == counted(old @feed, old @network) + batch[..done].count(one => must_count(one))
     invariant if @selection is some(selection) { is_at_a_frame(@network, selection) }
 
+    spec before = @network
     take_in(edit @feed, edit @network, news)
+    prove only_gains(old @network, @network) by {
+      if news is :line(line) and frame.parse(line) returns some(report) {
+        gains_one_more(old @network, before, @network, report.port_name, report.frame)
+      }
+    }
   }
 
   if @selection is none and not @network.names.is_empty() { @selection = first_choice(@network, 0) }

@@ -80,6 +80,23 @@ pub spec fn adds_only(was: History, now: History, added: Frame) -> Bool {
     and keeps_distant_episodes(was, now, added.at)
 }
 
+// All that adding any number of frames may do.
+pub spec fn only_gains(was: History, now: History) -> Bool {
+  (kept, frames) = (was.frames.values.size, now.frames.values)
+  now.gap == was.gap
+    and kept <= frames.size
+    and frames[..kept] == was.frames.values
+    and reopens_for_new_frames(was, now)
+    and every id in was.timeline.items {
+      is_untouched(was, now, id)
+        or any new in kept..frames.size { is_near(was.episodes.at(id), frames[new].at, was.gap) }
+    }
+}
+
+pub spec fn is_all_open(port: History) -> Bool {
+  every id in port.timeline.items { not port.episodes.at(id).is_acknowledged }
+}
+
 // An episode that's still acknowledged was so before, and has gained no frame.
 pub spec fn reopens_for_new_frames(was: History, now: History) -> Bool {
   every id in now.timeline.items {
@@ -152,6 +169,14 @@ pub proof fn time_finds_episode(port: History, at: Millis) {
 
   spec member = port.frames.id_at(port.frames.values.find_where(one => one.at == at) else 0)
   prove port.grouping.owner_of(member) is some(id) and port.timeline.items.has(id)
+}
+
+pub proof fn gains_one_more(start: History, was: History, now: History, added: Frame) {
+  require only_gains(start, was) and adds_only(was, now, added)
+  claim only_gains(start, now)
+
+  prove reopens_for_new_frames(start, now)
+  prove now.frames.values[was.frames.values.size] == added
 }
 
 pub fn History.new(gap: QuietGap) -> History { History { gap } }

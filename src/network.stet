@@ -36,8 +36,30 @@ pub spec fn adds_to_port(was: Network, now: Network, name: Str, added: Frame) ->
     }
 }
 
+// Ports only gain frames, and no mark is made, or lost without a new frame nearby.
+pub spec fn only_gains(was: Network, now: Network) -> Bool {
+  now.gap == was.gap and every name: Text {
+    match (was.ports.get(name), now.ports.get(name)) {
+      (some(before), some(port)) => history.only_gains(before, port)
+      (none, some(port)) => history.is_all_open(port)
+      (before, none) => before is none
+    }
+  }
+}
+
 pub spec fn total_frames(network: Network) -> Int {
   network.ports.values().sum(port => port.frames.values.size)
+}
+
+pub proof fn gains_one_more(start: Network, was: Network, now: Network, name: Str, added: Frame) {
+  require only_gains(start, was) and adds_to_port(was, now, name, added)
+  claim only_gains(start, now)
+
+  if start.ports.get(name) is some(first) {
+    history.gains_one_more(first, was.ports[name], now.ports[name], added)
+  } else {
+    prove history.is_all_open(now.ports[name])
+  }
 }
 
 pub fn Network.new(gap: QuietGap) -> Network { Network { gap } }
