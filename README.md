@@ -41,14 +41,15 @@ Episodes and ports (src/history.stet and src/network.stet):
 The selection (src/app.stet):
 - While there are any ports, an episode that exists is selected, and arriving frames don't move the selection off it.
 - Acknowledging marks the selected episode and no other.
+- Choosing a port or an episode, and opening, closing or moving among an episode's frames, change no port.
 - Removing takes the selected port and no other. The next port is then selected, or the one before if there's no next.
 
 The input (src/frame.stet, src/feed.stet and src/app.stet):
-- Each line that reaches the console is kept as a frame or counted as bad, unless it's blank or a comment.
+- Each line that reaches the console is kept as a frame or counted as bad, unless it's blank or a comment. One with a carriage return in the middle is always counted as bad.
 - Taking in a good line adds its frame to the port that the parser read from it. Taking in any other line changes no port.
 - Taking in several lines at once loses no port or frame and acknowledges nothing. An episode that gains a frame is open, and one that no new frame is near keeps its acknowledgement.
 
-The proofs stop at the console's state, and say nothing about keys or drawing. They don't rule out a panic, and those about ports assume that working out a name's place in the list returns.
+The proofs stop at the console's state, and say nothing about keys or drawing. They don't rule out a panic. Those about ports assume that the code which they call returns, and that's proved for `sort_key`, which orders the names.
 
 ## What's only tested
 - **Reading:** that every line of a file or a pipe reaches the console, which lines are good, and what's read from them.

@@ -32,7 +32,11 @@ spec fn is_at_a_frame(network: Network, selection: Selection) -> Bool {
     and history.has_frame_at(port.frames.values, selection.at)
 }
 
-pub fn App.new(gap: QuietGap) -> App { App { network: Network.new(gap) } }
+pub fn App.new(gap: QuietGap) -> App {
+  claim result.network.gap == gap and result.network.ports.is_empty()
+
+  App { network: Network.new(gap) }
+}
 
 pub fn App.receive(edit self, batch: [News]) {
   // Arrivals don't move the selection.
@@ -163,10 +167,25 @@ pub fn App.remove_port(edit self) {
   }
 }
 
-pub fn App.open_episode(edit self) { @listing = Listing.new(@port() else return, @episode_row()) }
+// Looking at an episode's frames acknowledges nothing, and leaves that episode selected.
+spec fn only_looks(was: App, now: App) -> Bool {
+  identical(now.network, was.network) and now.selection == was.selection
+}
 
-pub fn App.close_episode(edit self) { @listing = none }
+pub fn App.open_episode(edit self) {
+  claim only_looks(old self, self)
+
+  @listing = Listing.new(@port() else return, @episode_row())
+}
+
+pub fn App.close_episode(edit self) {
+  claim only_looks(old self, self)
+
+  @listing = none
+}
 
 pub fn App.select_frame(edit self, row: Size) {
+  claim only_looks(old self, self)
+
   if edit @listing is some(listing) { listing.select(row) }
 }

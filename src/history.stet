@@ -190,6 +190,7 @@ pub fn History.open_count(self) -> Int {
 // Returns the episode at this position in the timeline.
 pub fn History.episode(self, position: Size) -> read Episode {
   require position < @timeline.size
+  claim result == @episodes.at(@timeline.items[position])
 
   @episodes.at(@timeline.at(position))
 }

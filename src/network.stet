@@ -136,6 +136,10 @@ pub fn Network.acknowledged_count(self) -> Int {
 
 // Sorts names as a technician would: without regard to case, and with eth2 before eth10.
 fn sort_key(name: Str) -> List<u8> {
+  // The claims about the list's order only hold if this returns.
+  claim never panics
+  claim terminates
+
   var key = List<u8>()
   for run in name.bytes.chunks_by(byte => byte.is_digit()) {
     if run[0].is_digit() {
