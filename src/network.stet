@@ -57,8 +57,6 @@ pub proof fn gains_one_more(start: Network, was: Network, now: Network, name: St
 
   if start.ports.get(name) is some(first) {
     history.gains_one_more(first, was.ports[name], now.ports[name], added)
-  } else {
-    prove history.is_all_open(now.ports[name])
   }
 }
 
