@@ -1,11 +1,12 @@
 # Notes
 
 ## Open questions
+- **Should `a` and `y` hold back for a frame that has only just arrived?** They don't. `a` acknowledges it with the rest, even if it hasn't been drawn, and so is an episode that it has joined to mine. `y` removes it with its port. That's an exception to rules 5 to 7. The alternative is for those keys to do nothing for a moment, say 300 ms, after the episode or port gets a frame, but then a port that never pauses couldn't be removed.
 - **What does a capture look like?** SPEC.md gives no format. The program reads text with one frame on each line, `TIME PORT KIND [DETAIL]`, and doesn't read pcap.
 - **Does "consecutive" mean by arrival or by time?** By time. A frame that arrives late goes where its timestamp puts it, and may join two episodes into one.
 - **Does an acknowledged episode stay so when it gets another frame?** No, it's open again, since nobody has explained that frame.
-- **What about a frame that arrives just before I press `a`?** It's acknowledged with the rest, even if there was no time to see it, and so is an episode that it has joined to mine. Only a frame that the console takes in after the key reopens the episode.
 - **What if a removed port reports another error?** It comes back, with only the new frames, since a port that still has errors wasn't decommissioned.
+- **How should a long port name be shortened?** The list of ports cuts off its end, so at 80 columns TenGigabitEthernet1/0/11 and 1/0/12 look alike until one is selected. The alternative is to cut out the middle.
 - **Should acknowledgements and removals outlast the program?** SPEC.md doesn't ask for that, so nothing is saved, and the capture is never changed.
 
 ## Rules that must always hold
@@ -25,6 +26,7 @@
 - A port's name is case-sensitive, but ports are listed without regard to case, and with eth2 before eth10.
 - A jump matches the typed letters in order. It ignores accents, and case unless I type a capital, but a port's whole name is always the best match.
 - The selection stays on its port, episode and frame as others arrive. Choosing a port selects its first open episode, or its first episode if none is open.
+- The selected frame's kind and detail get up to four rows under the list, and the rest isn't shown.
 - `n`, `p`, `/` and `d` don't work while an episode's frames are shown.
 - A file is read up to the size that it had at the start. The header says `live` until the input ends, and then `ended` or `failed`, and the screen stays up.
 - The exit code is 0 after `q`, 130 after Ctrl-C, 1 if the input couldn't be read or there's no terminal, and 2 for a wrong command line.

@@ -24,7 +24,7 @@ Each line is one frame, `TIME PORT KIND [DETAIL]`. TIME is RFC 3339, or millisec
 | `d`, then `y` | Remove the port |
 | `q` | Quit |
 
-Everything is kept in memory, and nothing is saved. A million frames load in about 2 seconds and take about 230 MB, or in about 7 seconds if they're shuffled.
+Everything is kept in memory, and nothing is saved. A million frames load in about 2 seconds and take about 230 MB, or in about 7 seconds if they're shuffled. The list of ports suits up to some tens of thousands: 100,000 take a few seconds to load, and that grows with their square.
 
 ## What's proved
 These hold for any frames, in any order.
@@ -55,6 +55,7 @@ The proofs stop at the console's state, and say nothing about keys or drawing. T
 - **Reading:** that every line of a file or a pipe reaches the console, which lines are good, and what's read from them.
 - **Batches:** that the frames gained from several lines at once are just those of the lines. Their number is proved.
 - **The screen:** which action each key calls, what's drawn, the warnings, the opened episode's list of frames, the order of ports and jumping. src/screen.tests compares the screen with a plain model, while frames arrive between random keys. Scrolling, searching and keys that race with a live feed have examples.
-- **The built program:** test/run.stet gives it a million frames and a real pipe.
+- **The built program:** test/run.stet gives it a million frames, a real pipe and redirected input.
+- **Speed:** that a port's frames don't take quadratic time, in four orders of arrival.
 
 The lookups of rows, ports and frames that the screen makes are checked at run time, and one that fails ends the program.
