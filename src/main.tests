@@ -4,6 +4,8 @@ import sockets { FakeSignals }
 import system { FakeDisk, FakeEnv, FakeLog, FakeStdin, FakeStdout }
 import unix { FakeTerminal }
 import extra/tui
+import ./desk { squeezed }
+import ./words
 
 fn disk_with_capture() -> FakeDisk {
   var disk = FakeDisk.new()
@@ -119,6 +121,93 @@ test "keys that race with frames act on what was chosen" {
   (ports, open) = if screen.contains("│x ") { (6, 8) } else { (5, 7) }
   expect screen.contains("{open} open  1 acknowledged")
   expect screen.contains("{ports} ports  {open + 1} frames")
+}
+
+// Returns each screen that was drawn, in order.
+fn drawn_screens() -> List<Text> {
+  var pane = tui.Pane.new(80, 24, 0)
+  Stdout.out.utf8_lossy().split_text("\x1b[?2026l").map(update => {
+    _ = pane.push(update.bytes)
+    pane.frame(0).text()
+  })
+}
+
+// The first key is pressed once `capture` has been drawn, and `late` arrives just after it. The
+// second key follows 5 ms later, which is before the next redraw, or else well after that.
+fn press_around(capture: Str, first_key: Str, late: Str, second_key: Str, is_drawn: Bool) -> Text {
+  pipe_in(Script { steps: [:stdout(capture), :sleep(1002ms), :stdout(late), :sleep(1h)] })
+  Env.arguments = ["--gap", "1000"]
+  Stdin.after(1s, first_key)
+  Stdin.after(if is_drawn { 2s } else { 1007ms }, second_key)
+  Stdin.after(3s, "q")
+  expect main() == 0
+  squeezed(last_screen())
+}
+
+const two_episodes = "0 eth0 crc\n2000 eth0 crc\n"
+
+test "a doesn't reach another episode through a frame that hasn't been drawn" {
+  run_as_written()
+  (is_drawn, counts, state) =
+    each((false, "1 open 0 acknowledged", "open"), (true, "0 open 1 acknowledged", "ack"))
+  screen = press_around(two_episodes, "\r", "1000 eth0 crc\n", "a", is_drawn)
+  expect screen.starts_with(counts) and screen.contains("{state} 1970-01-01 00:00:00.000 2.000s 3")
+}
+
+test "a frame that hadn't been drawn before a reopens its own episode, and no other" {
+  run_as_written()
+  (late, counts, state) = each(
+    ("500 eth0 framing\n", "2 open 0 acknowledged", "open"),
+    ("60000 eth0 crc\n", "2 open 1 acknowledged", "ack"),
+  )
+
+  screen = press_around(two_episodes, "\r", late, "a", is_drawn: false)
+  expect screen.starts_with("{counts} 1 port 3 frames")
+  expect screen.contains("{state} 1970-01-01 00:00:00.000")
+}
+
+test "a frame that hadn't been drawn before y brings its port back" {
+  run_as_written()
+  screen = press_around("0 eth0 crc\n", "d", "60000 eth0 crc\n", "y", is_drawn: false)
+  expect screen.starts_with("1 open 0 acknowledged 1 port 1 frame ")
+  expect screen.contains("open 1970-01-01 00:01:00.000")
+}
+
+test "y removes a frame that was drawn while it asked" {
+  run_as_written()
+  screen = press_around("0 eth0 crc\n", "d", "60000 eth0 crc\n", "y", is_drawn: true)
+  expect drawn_screens().any(drawn => drawn.contains("2 episodes and 2 frames"))
+  expect screen.starts_with("0 open 0 acknowledged 0 ports 0 frames")
+}
+
+// eth0 gets a frame every millisecond, stamped 0, 1, 2 and so on.
+fn steady_feed(count: Size) -> Script {
+  var feed = Script {}
+  for at in 0..count { feed.steps.append([:stdout("{at} eth0 crc\n"), :sleep(1ms)]) }
+  feed
+}
+
+// Returns the number of frames in the header.
+fn frame_count(screen: Str) -> Int {
+  header = screen.lines()[0].cut_text(" frame").0
+  header.words().last()?.replace(",", "").to_int() else panic("the header has no count")
+}
+
+test "a port that never goes quiet is removed at once, and keeps the frames that weren't drawn" {
+  run_as_written()
+  pipe_in(steady_feed(3000))
+  Env.arguments = ["--gap", "1000"]
+  Stdin.after(2s, "d")
+  Stdin.after(2010ms, "y")
+  Stdin.after(4s, "q")
+  expect main() == 0
+  asking = drawn_screens().filter(drawn => drawn.contains("Remove this port?"))
+  removed = frame_count(asking.last() else panic("it never asked"))
+  screen = squeezed(last_screen())
+  expect removed > 1900 and screen.starts_with("1 open 0 acknowledged 1 port")
+  expect screen.contains(
+    "open {words.timestamp(removed)} {words.length(2999 - removed)} {(3000 - removed).with_commas()}"
+  )
 }
 
 test "the screen stays up when the feed ends, and a flood loses nothing" {
