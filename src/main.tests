@@ -5,6 +5,8 @@ import system { FakeDisk, FakeEnv, FakeLog, FakeStdin, FakeStdout }
 import unix { FakeTerminal }
 import extra/tui
 import ./desk { squeezed }
+import ./screen { Arrival, Arrivals, Key, Model, Route, expect_same }
+import ./terminal_log { Glass, Record, SlowScreen }
 import ./words
 
 fn disk_with_capture() -> FakeDisk {
@@ -208,6 +210,75 @@ test "a port that never goes quiet is removed at once, and keeps the frames that
   expect screen.contains(
     "open {words.timestamp(removed)} {words.length(2999 - removed)} {(3000 - removed).with_commas()}"
   )
+}
+
+// These pauses fall on both sides of the time between two redraws.
+type Pause = Int where 0 <= it <= 24
+type Happening = arrive(Arrival) | press(Key) | go(Route)
+type Happenings = List<(Pause, Happening)> where it.size <= 24
+
+// Sends each line or key in its turn, without waiting for the console, and then lets it catch up.
+fn act_out(happenings: [(Pause, Happening)], arrival: tasks.Notify, typing: tasks.Notify) {
+  var sender = Model.new()
+  for (pause, happening) in happenings {
+    if pause > 0 { _ = tasks.sleep(Duration.from_ms(pause)) }
+    match happening {
+      :arrive(one) => {
+        expect queue.put(inbox, :line(sender.arrive(one).into_bytes()))
+        arrival.wake_all()
+      }
+      :press(key) => Glass.press([key])
+      :go(route) => Glass.press(route.keys())
+    }
+
+    typing.wake_all()
+  }
+
+  _ = tasks.sleep(5s)
+}
+
+test "keys act on what was drawn, and the other frames count as arriving after them" (
+  capture: Arrivals,
+  later: Happenings,
+) {
+  set_time_limit(120s)
+  run_as_written()
+  happenings = capture.map(one => (Pause(0), Happening.arrive(one))) + later
+  arrivals = happenings.filter_map(((_, happening)) => {
+    if happening is :arrive(one) { some(one) } else { none }
+  })
+
+  (arrival, typing) = (tasks.Notify.new(), tasks.Notify.new())
+  with Inbox = Queue<News>.new(max_unread_lines), Glass = Record.new(12 + arrivals.size) {
+    with ScreenIo = SlowScreen { delay: each(0ms, 10ms, 1s), typing } {
+      _ = tasks.race(() => run_view(1000, arrival), () => act_out(happenings, arrival, typing))
+    }
+
+    // Only the header tells the model how many frames came before each key.
+    var model = Model.new(), next = 0
+    for taken in Glass.all_taken() {
+      while model.frame_count() < frame_count(taken.shown.text()) {
+        _ = model.arrive(arrivals[next])
+        next += 1
+      }
+
+      expect_same(taken.shown, model)
+      for key in taken.keys { model.press(key) }
+    }
+
+    for one in arrivals[next..] { _ = model.arrive(one) }
+    expect_same(Glass.shown(), model)
+  }
+}
+
+test "frames appear while a key is held down, even in a dialog" {
+  run_as_written()
+  pipe_in(steady_feed(300))
+  (first_key, held) = each(("\r", "a"), ("d", "x"), ("/", "\x7f"))
+  Stdin.after(50ms, first_key)
+  for at in 51..250 { Stdin.after(Duration.from_ms(at), held) }
+  Stdin.after(250ms, "\x03")
+  expect main() == 130 and frame_count(last_screen()) > 225
 }
 
 test "the screen stays up when the feed ends, and a flood loses nothing" {

@@ -1,5 +1,7 @@
 // Compares all that the screen says with a plain model, while lines arrive between the keys. The
 // model follows README.md and NOTES.md, and shares only `words` with the program.
+import extra/term_ui as ui
+import extra/tui
 import ./desk { Desk, down, escape, squeezed, up }
 import ./frame { Millis }
 import ./words
@@ -7,33 +9,33 @@ import ./words
 const gap = 1000
 
 // The ports are in the order that they're listed.
-type PortName = ann | bob | cyd | dev
-type Kind = crc | runt
+pub type PortName = ann | bob | cyd | dev
+pub type Kind = crc | runt
 
 // Times are in half seconds, so that frames often tie or fall exactly a gap apart.
-type Tick = Int where 0 <= it <= 12
+pub type Tick = Int where 0 <= it <= 12
 
-data Arrival { port_name: PortName, tick: Tick, kind: Kind }
+pub data Arrival { port_name: PortName, tick: Tick, kind: Kind }
 
-table Key | typed: Str {
-  up      | up
-  down    | down
-  home    | "\x1b[H"
-  end     | "\x1b[F"
-  enter   | "\r"
-  escape  | escape
-  a       | "a"
-  d       | "d"
-  n       | "n"
-  p       | "p"
-  y       | "y"
+pub table Key | typed: Str {
+  up          | up
+  down        | down
+  home        | "\x1b[H"
+  end         | "\x1b[F"
+  enter       | "\r"
+  escape      | escape
+  a           | "a"
+  d           | "d"
+  n           | "n"
+  p           | "p"
+  y           | "y"
 }
 
 // Random keys alone would seldom open an episode, so `go` takes several at once.
 type Step = arrive(Arrival) | bad_line | press(Key) | go(Route) | jump(PortName)
-type Route = to_episodes | to_frames | to_next_episode_and_acknowledge | to_remove
+pub type Route = to_episodes | to_frames | to_next_episode_and_acknowledge | to_remove
 
-fn Route.keys(self) -> List<Key> {
+pub fn Route.keys(self) -> List<Key> {
   match self {
     :to_episodes => [:escape, :escape, :enter]
     :to_frames => [:escape, :escape, :enter, :down, :enter, :down]
@@ -46,7 +48,7 @@ data Seen { port_name: PortName, at: Millis, kind: Kind, line: Int, is_explained
 
 type Place = ports | episodes | frames
 
-type Model {
+pub type Model {
   seen: List<Seen> = [],
   line_count: Int = 0,
   bad_lines: List<Int> = [],
@@ -55,6 +57,10 @@ type Model {
   place: Place = :ports,
   is_asking: Bool = false,
 }
+
+pub fn Model.new() -> Model { Model {} }
+
+pub fn Model.frame_count(self) -> Size { @seen.size }
 
 fn Model.ports(self) -> List<PortName> {
   PortName.all.filter(name => @seen.any(one => one.port_name == name))
@@ -115,7 +121,7 @@ fn Model.move(edit self, place: Place, row: Int) {
   if @row(place) == was { @selected_line = line }
 }
 
-fn Model.press(edit self, key: Key) {
+pub fn Model.press(edit self, key: Key) {
   if @seen.is_empty() { return }
   if @is_asking {
     if key is :y { @remove_port() }
@@ -154,7 +160,7 @@ fn Model.remove_port(edit self) {
 }
 
 // Returns the line that reports the frame. Its detail tells it from the others.
-fn Model.arrive(edit self, arrival: Arrival) -> Text {
+pub fn Model.arrive(edit self, arrival: Arrival) -> Text {
   @line_count += 1
   Arrival { port_name, tick, kind } = arrival
   @seen.push(Seen { port_name, at: tick * 500, kind, line: @line_count })
@@ -212,8 +218,8 @@ fn panel_rows(screen: Str, panel: Size) -> List<Text> {
   texts.filter(text => text != "" and not text.contains("─"))
 }
 
-fn expect_same(edit desk: Desk, model: Model) {
-  screen = desk.render().text()
+pub fn expect_same(shown: tui.Frame, model: Model) {
+  screen = shown.text()
   expect squeezed(screen.lines()[0]) == model.header()
   expect screen.contains("Skipped") == not model.bad_lines.is_empty()
   if model.bad_lines.first() is some(first) {
@@ -236,7 +242,7 @@ fn expect_same(edit desk: Desk, model: Model) {
     return
   }
 
-  expect desk.selected() == model.rows(model.place)[model.row(model.place)]
+  expect squeezed(ui.highlighted_text(shown)) == model.rows(model.place)[model.row(model.place)]
   if model.place is :frames {
     expect screen.contains("Episode of {selected.port_name.name}")
     above: List<Text> = [summary_of(model.episode()), "Time (UTC) Gap Kind Detail"]
@@ -271,7 +277,7 @@ fn take_step(edit desk: Desk, edit model: Model, step: Step) {
   }
 }
 
-type Arrivals = List<Arrival> where it.size <= 12
+pub type Arrivals = List<Arrival> where it.size <= 12
 type Steps = List<Step> where it.size <= 24
 
 test "the screen agrees with a plain model" (capture: Arrivals, steps: Steps) {
@@ -281,9 +287,9 @@ test "the screen agrees with a plain model" (capture: Arrivals, steps: Steps) {
   // It's tall enough that no list scrolls.
   desk.session.resize((80, 12 + capture.size + steps.count(step => step is :arrive(_))))
   for arrival in capture { desk.receive(model.arrive(arrival)) }
-  expect_same(edit desk, model)
+  expect_same(desk.render(), model)
   for step in steps {
     take_step(edit desk, edit model, step)
-    expect_same(edit desk, model)
+    expect_same(desk.render(), model)
   }
 }
