@@ -53,6 +53,52 @@ test "the terminal is put back after SIGTERM" {
   expect Terminal.mode is :normal and Signals.exit_signal == :term
 }
 
+test "it ends if the keyboard goes away" {
+  run_as_written()
+  Stdin.stays_open = false
+  expect main() == 130 and Terminal.mode is :normal
+}
+
+test "Esc alone, an arrow that comes in pieces, a click and a paste all work during a feed" {
+  run_as_written()
+  var feed = steady_feed(1000)
+  feed.steps[0] = :stdout("0 alpha crc\n")
+  pipe_in(feed)
+  (first, second, expected) = each(
+    ("/", "\x1b", "Episodes of alpha"),
+    ("\x1b[", "B", "Episodes of eth0"),
+    ("\x1b[<0;3;5M", "\x1b[<0;3;5m", "Episodes of eth0"),
+    ("/\x1b[200~et", "h\x1b[201~\r", "Episodes of eth0"),
+  )
+
+  Stdin.after(100ms, first)
+  Stdin.after(130ms, second)
+  Stdin.after(300ms, "q")
+  expect main() == 0 and last_screen().contains(expected) and frame_count(last_screen()) > 250
+  expect Stdout.out.contains("\x1b[?1000h") and Stdout.out.contains("\x1b[?1000l")
+}
+
+test "the screen follows a resize" {
+  run_as_written()
+  Terminal.after(1s, 60, 20)
+  Signals.after(1s, :winch)
+  Stdin.after(2s, "q")
+  expect main() == 0
+  expect last_screen().lines()[1].trim_end().char_count() == 60
+}
+
+test "Ctrl-L and coming back from Ctrl-Z send the whole screen again" {
+  run_as_written()
+
+  // The q is meant for the shell.
+  (keys, screens_left) = each(("\x0c", 1), ("\x1aq", 2))
+  Stdin.after(1s, keys)
+  Stdin.after(2s, "\x03")
+  expect main() == 130
+  output = Stdout.out.utf8_lossy()
+  expect output.count("Episodes of eth0") == 2 and output.count("\x1b[?1049l") == screens_left
+}
+
 test "it says so if there's no terminal" {
   Terminal.attached = false
   expect main() == 1 and Log.lines.any(line => line.contains("can't use the terminal"))
