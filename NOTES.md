@@ -1,7 +1,6 @@
 # Notes
 
 ## Open questions
-- **Should `a` and `y` hold back for a frame that has only just arrived?** They don't. `a` acknowledges it with the rest, even if it hasn't been drawn, and so is an episode that it has joined to mine. `y` removes it with its port. That's an exception to rules 5 to 7. The alternative is for those keys to do nothing for a moment, say 300 ms, after the episode or port gets a frame, but then a port that never pauses couldn't be removed.
 - **What does a capture look like?** SPEC.md gives no format. The program reads text with one frame on each line, `TIME PORT KIND [DETAIL]`, and doesn't read pcap.
 - **Does "consecutive" mean by arrival or by time?** By time. A frame that arrives late goes where its timestamp puts it, and may join two episodes into one.
 - **Does an acknowledged episode stay so when it gets another frame?** No, it's open again, since nobody has explained that frame.
@@ -17,6 +16,8 @@
 5. A new error is never hidden in an episode that I acknowledged earlier.
 6. Acknowledging or removing affects only what I chose, even while frames are arriving.
 7. No input is dropped without my being told.
+8. Acknowledging or removing never touches a frame that hadn't been drawn, and no frame is lost. A frame is drawn once the screen's counts include it. One that isn't when a key is taken counts as arriving after that key.
+9. Keys stay prompt in a flood, and `a` and `y` work at the first press. Frames appear without my pressing anything, also while a dialog is open or a key is held down.
 
 ## Other rules
 - A bad line is skipped. The screen counts those lines, and gives the number of the first and what's wrong with it.

@@ -24,6 +24,8 @@ Each line is one frame, `TIME PORT KIND [DETAIL]`. TIME is RFC 3339, or millisec
 | `d`, then `y` | Remove the port |
 | `q` | Quit |
 
+A key acts on what was drawn. A frame that the screen's counts didn't include yet counts as arriving after the key, so it reopens the episode that it joins, or brings a removed port back. What was drawn counts as seen, however briefly: there's no pause in which to notice it.
+
 Everything is kept in memory, and nothing is saved. A million frames load in about 2 seconds and take about 230 MB, or in about 7 seconds if they're shuffled. The list of ports suits up to some tens of thousands: 100,000 take a few seconds to load, and that grows with their square.
 
 ## What's proved
@@ -49,12 +51,15 @@ The input (src/frame.stet, src/feed.stet and src/app.stet):
 - Taking in a good line adds its frame to the port that the parser read from it. Taking in any other line changes no port.
 - Taking in several lines at once loses no port or frame and acknowledges nothing. An episode that gains a frame is open, and one that no new frame is near keeps its acknowledgement.
 
-The proofs stop at the console's state, and say nothing about keys or drawing. They don't rule out a panic. Those about ports assume that the code which they call returns, and that's proved for `sort_key`, which orders the names.
+The event loop (src/console.stet):
+- After frames are taken in, no key is handled until a draw has finished, and handling a key takes in no frames. That the draw shows those frames is only tested.
+
+Otherwise the proofs stop at the console's state, and say nothing about keys or drawing. They don't rule out a panic. Those about ports assume that the code which they call returns, and that's proved for `sort_key`, which orders the names.
 
 ## What's only tested
 - **Reading:** that every line of a file or a pipe reaches the console, which lines are good, and what's read from them.
 - **Batches:** that the frames gained from several lines at once are just those of the lines. Their number is proved.
-- **The screen:** which action each key calls, what's drawn, the warnings, the opened episode's list of frames, the order of ports and jumping. src/screen.tests compares the screen with a plain model, while frames arrive between random keys. Scrolling, searching and keys that race with a live feed have examples.
+- **The screen:** which action each key calls, what's drawn, the warnings, the opened episode's list of frames, the order of ports and jumping. src/screen.tests compares the screen with a plain model, while frames arrive between random keys. src/main.tests uses that model to check that keys which race with a live feed act on what was drawn, even on a slow terminal. Scrolling, searching and held keys have examples.
 - **The built program:** test/run.stet gives it a million frames, a real pipe and redirected input.
 - **Speed:** that a port's frames don't take quadratic time, in four orders of arrival.
 

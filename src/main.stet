@@ -9,9 +9,9 @@ import tasks
 import terminal
 import extra/term_ui as ui
 import ./app { App }
+import ./console { Inbox, inbox }
 import ./feed { News }
 import ./history { QuietGap }
-import ./view
 
 // Shows each port's line errors as episodes. It reads FILE, or else a live feed on standard input.
 // Each line is a frame: TIME PORT KIND [DETAIL].
@@ -28,43 +28,27 @@ const time_to_stop = 5s
 // The reader waits once it's this many lines ahead, so that a flood can't hold up the keys.
 const max_unread_lines = 20_000
 
-shared port Inbox = Queue<News> { handle }
-
-fn inbox(take request: queue.Request<News>) -> queue.Response<News> { Inbox.handle(request) }
-
 // Passes on each line, and then how the input ended. If reading failed, returns why. It only
 // returns once it's canceled, since the screen stays up after the input has ended.
-fn read_input(edit reader: io.Reader, arrival: tasks.Notify) -> io.Error? {
+fn read_input(edit reader: io.Reader) -> io.Error? {
   var failure: io.Error? = none
-  pass_on_lines(edit reader, arrival) catch e { failure = e }
+  pass_on_lines(edit reader) catch e { failure = e }
   if tasks.is_canceled() { return none }
 
   _ = queue.put(inbox, if failure is some(e) { :failed("{e}") } else { :ended })
-  arrival.wake_all()
   _ = tasks.sleep(forever)
   failure
 }
 
-fn pass_on_lines(edit reader: io.Reader, arrival: tasks.Notify) {
-  while reader.read_line() is some(line) and queue.put(inbox, :line(line)) { arrival.wake_all() }
+fn pass_on_lines(edit reader: io.Reader) {
+  while reader.read_line() is some(line) and queue.put(inbox, :line(line)) {}
 }
 
-fn run_view(gap: QuietGap, arrival: tasks.Notify) -> ui.Ending {
-  var app = App.new(gap)
-
-  // `ui.run` would copy every frame of the capture at each key.
-  ui.run_without_undo(ui.Options { redraw_on: arrival }, (edit provider) => {
-    app.receive(queue.drain(inbox))
-    with ui.View = edit provider { view.show(edit app) }
-  })
-}
-
-// Takes over the terminal, runs the view beside `read`, and then puts the terminal back.
-fn run_on_screen(gap: QuietGap, read: fn(tasks.Notify) -> io.Error?) -> ui.Ending {
-  arrival = tasks.Notify.new()
+// Takes over the terminal, runs the console beside `read`, and then puts the terminal back.
+fn run_on_screen(gap: QuietGap, read: fn() -> io.Error?) -> ui.Ending {
   var failure: io.Error? = none
   (ending, received) = terminal.full_screen(time_to_stop, screen => with ScreenIo = screen.io() {
-    (read_failure, view_ending) = tasks.race(() => read(arrival), () => run_view(gap, arrival))
+    (read_failure, view_ending) = tasks.race(() => read(), () => console.run(App.new(gap)))
     failure = read_failure
     view_ending
   })
@@ -82,12 +66,12 @@ fn run(capture: Path?, gap: QuietGap) -> ui.Ending {
 
       // Standard input may be redirected even so. The path may name it, so that's opened first.
       if not Terminal.is_terminal(:input) { _ = terminal.take_over_input() }
-      run_on_screen(gap, arrival => read_input(edit reader, arrival))
+      run_on_screen(gap, () => read_input(edit reader))
     } else {
       piped = terminal.take_over_input()
-      run_on_screen(gap, arrival => with Stdin = piped {
+      run_on_screen(gap, () => with Stdin = piped {
         var reader = io.stdin()
-        read_input(edit reader, arrival)
+        read_input(edit reader)
       })
     }
   }

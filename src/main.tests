@@ -264,15 +264,12 @@ type Happening = arrive(Arrival) | press(Key) | go(Route)
 type Happenings = List<(Pause, Happening)> where it.size <= 24
 
 // Sends each line or key in its turn, without waiting for the console, and then lets it catch up.
-fn act_out(happenings: [(Pause, Happening)], arrival: tasks.Notify, typing: tasks.Notify) {
+fn act_out(happenings: [(Pause, Happening)], typing: tasks.Notify) {
   var sender = Model.new()
   for (pause, happening) in happenings {
     if pause > 0 { _ = tasks.sleep(Duration.from_ms(pause)) }
     match happening {
-      :arrive(one) => {
-        expect queue.put(inbox, :line(sender.arrive(one).into_bytes()))
-        arrival.wake_all()
-      }
+      :arrive(one) => expect queue.put(inbox, :line(sender.arrive(one).into_bytes()))
       :press(key) => Glass.press([key])
       :go(route) => Glass.press(route.keys())
     }
@@ -280,7 +277,7 @@ fn act_out(happenings: [(Pause, Happening)], arrival: tasks.Notify, typing: task
     typing.wake_all()
   }
 
-  _ = tasks.sleep(5s)
+  _ = tasks.sleep(10s)
 }
 
 test "keys act on what was drawn, and the other frames count as arriving after them" (
@@ -294,26 +291,27 @@ test "keys act on what was drawn, and the other frames count as arriving after t
     if happening is :arrive(one) { some(one) } else { none }
   })
 
-  (arrival, typing) = (tasks.Notify.new(), tasks.Notify.new())
+  typing = tasks.Notify.new()
   with Inbox = Queue<News>.new(max_unread_lines), Glass = Record.new(12 + arrivals.size) {
     with ScreenIo = SlowScreen { delay: each(0ms, 10ms, 1s), typing } {
-      _ = tasks.race(() => run_view(1000, arrival), () => act_out(happenings, arrival, typing))
+      _ = tasks.race(() => console.run(App.new(1000)), () => act_out(happenings, typing))
     }
 
-    // Only the header tells the model how many frames came before each key.
-    var model = Model.new(), next = 0
-    for taken in Glass.all_taken() {
-      while model.frame_count() < frame_count(taken.shown.text()) {
-        _ = model.arrive(arrivals[next])
-        next += 1
+    // Only the header tells the model when frames have come.
+    var model = Model.new(), arrived = 0
+    for entry in Glass.log() {
+      match entry {
+        :taken(keys) => for key in keys { model.press(key) }
+        :drawn(shown) => {
+          count = frame_count(shown.text()) - model.frame_count()
+          model.arrive_together(arrivals[arrived..arrived + count])
+          arrived += count
+          expect_same(shown, model)
+        }
       }
-
-      expect_same(taken.shown, model)
-      for key in taken.keys { model.press(key) }
     }
 
-    for one in arrivals[next..] { _ = model.arrive(one) }
-    expect_same(Glass.shown(), model)
+    expect arrived == arrivals.size
   }
 }
 

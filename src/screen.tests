@@ -168,6 +168,12 @@ pub fn Model.arrive(edit self, arrival: Arrival) -> Text {
   "{tick * 500} {port_name.name} {kind.name} #{@line_count}"
 }
 
+// If nothing was selected, the first port in the list is, whichever of them came first.
+pub fn Model.arrive_together(edit self, batch: [Arrival]) {
+  for one in batch { _ = @arrive(one) }
+  if not batch.is_empty() and @seen.size == batch.size { @select(:ports, 0) }
+}
+
 fn state_word(episode: [Seen]) -> Str {
   if is_explained(episode) { "ack" } else { "open" }
 }

@@ -1,30 +1,33 @@
-// A fake terminal that notes what it was showing each time that the console took some keys.
+// A fake terminal that notes each screen that's drawn and each key that's taken, in order.
 import colors
 import screen_io { ScreenIo }
 import tasks
 import extra/tui
 import ./screen { Key }
 
-pub data Taken { keys: List<Key>, shown: tui.Frame }
+pub type Entry = drawn(tui.Frame) | taken(List<Key>)
 
-pub type Record { pane: tui.Pane, typed: List<Key> = [], taken: List<Taken> = [] }
+pub type Record { pane: tui.Pane, typed: List<Key> = [], entries: List<Entry> = [] }
 
-pub shared port Glass = Record { show, shown, press, take_keys, all_taken }
+pub shared port Glass = Record { size, show, press, take_keys, log }
 
 pub fn Record.new(rows: tui.Dimension) -> Record { Record { pane: tui.Pane.new(80, rows, 0) } }
 
-fn Record.show(edit self, text: Str) { _ = @pane.push(text.bytes) }
+fn Record.size(self) -> (Int, Int) { (@pane.columns, @pane.rows) }
 
-fn Record.shown(self) -> tui.Frame { @pane.frame(0) }
+fn Record.show(edit self, text: Str) {
+  _ = @pane.push(text.bytes)
+  @entries.push(:drawn(@pane.frame(0)))
+}
 
 fn Record.press(edit self, keys: [Key]) { @typed.extend(keys) }
 
-fn Record.all_taken(self) -> List<Taken> { @taken }
+fn Record.log(self) -> List<Entry> { @entries }
 
 fn Record.take_keys(edit self) -> Text? {
   if @typed.is_empty() { return none }
   keys = replace(edit @typed, [])
-  @taken.push(Taken { keys, shown: @shown() })
+  @entries.push(:taken(keys))
 
   // A lone Esc would wait to see what follows it, so it's sent as its number.
   keys.map(key => if key is :escape { "\x1b[27u" } else { Text(key.typed) }).join("")
@@ -34,7 +37,7 @@ fn Record.take_keys(edit self) -> Text? {
 pub data SlowScreen { delay: Duration, typing: tasks.Notify }
 
 pub SlowScreen is ScreenIo {
-  fn size(self) -> (Int, Int) { (Glass.shown().columns, Glass.shown().rows) }
+  fn size(self) -> (Int, Int) { Glass.size() }
   fn palette(self) -> colors.ColorSupport { :true_color }
   fn is_full_screen(self) -> Bool { true }
   fn hold(self) {}
