@@ -297,6 +297,63 @@ test "a search that finds nothing or is canceled leaves the selection alone" {
   expect desk.selected() == "core-Gi1/0/1 1 0"
 }
 
+// Returns a console of this width, with one frame for each port.
+fn desk_with_ports(names: [Str], columns: Int) -> Desk {
+  var desk = Desk.new(names.map(name => "0 {name} crc").join("\n"))
+  desk.session.resize((columns, 24))
+  desk
+}
+
+fn listed_names(edit desk: Desk, count: Size) -> List<Text> {
+  rows = desk.render().text().lines()[3..3 + count]
+  rows.map(row => Text(row.trim_prefix("│").cut(' ').0))
+}
+
+test "the list of ports cuts out the middle of a name that doesn't fit" {
+  names: List<Str> = [
+    "core-sw1:GigabitEthernet1/0/7",
+    "core-sw2:GigabitEthernet1/0/7",
+    "eth0",
+    "TenGigabitEthernet1/0/11",
+    "TenGigabitEthernet1/0/12",
+  ]
+
+  var desk = desk_with_ports(names, 80)
+  expect listed_names(edit desk, 5)
+    == ["core-sw1…et1/0/7", "core-sw2…et1/0/7", "eth0", "TenGigab…t1/0/11", "TenGigab…t1/0/12"]
+
+  desk.session.resize((120, 24))
+  expect listed_names(edit desk, 5) == names.map(name => Text(name))
+}
+
+const eleven = "dist-ldn-floor3-sw01.example.net:TenGigabitEthernet1/0/11"
+const twelve = "dist-ldn-floor3-sw01.example.net:TenGigabitEthernet1/0/12"
+
+test "the selected port's whole name is on the screen, though its title is cut" {
+  var desk = desk_with_ports([eleven, twelve], 80)
+  desk.press(each("", "\r"))
+  expect desk.shows(eleven) and not desk.shows(twelve)
+  desk.press("n")
+  expect desk.shows(twelve) and not desk.shows(eleven)
+  expect desk.shows("Episodes of dist-ldn-floor3-sw…bitEthernet1/0/12 ")
+}
+
+test "a jump searches whole names, and shows how its matches end" {
+  var desk = desk_with_ports([eleven, twelve], 80)
+  desk.press(each("/dist", "/floor3", "/example"))
+  expect desk.shows("│ dist-ldn-floor3-sw01.e…nGigabitEthernet1/0/11 ")
+  expect desk.shows("│ dist-ldn-floor3-sw01.e…nGigabitEthernet1/0/12 ")
+  desk.press("{down}\r")
+  expect desk.app.selection?.port_name == twelve
+}
+
+test "the removal dialog shows a long name whole" {
+  var desk = desk_with_ports([eleven, twelve], 80)
+  desk.press("nd")
+  in_dialog = desk.render().text().lines().filter_map(line => line.split_text("│ ").get(2))
+  expect in_dialog.map(row => row.trim()).join("").contains(twelve)
+}
+
 test "a narrow header keeps its counts and the feed's state" {
   var desk = Desk.new(sample)
   desk.session.resize((40, 10))
