@@ -354,6 +354,59 @@ test "the removal dialog shows a long name whole" {
   expect in_dialog.map(row => row.trim()).join("").contains(twelve)
 }
 
+// Each of these is one character to a reader.
+table Letter | text: Str            | shown: Str           | width: Int {
+  narrow     | "x"                  | "x"                  | 1
+  digit      | "7"                  | "7"                  | 1
+  accented   | "e\u{301}"           | "e\u{301}"           | 1
+  wide       | "港"                 | "港"                 | 2
+  flag       | "\u{1f1ec}\u{1f1e7}" | "\u{1f1ec}\u{1f1e7}" | 2
+  control    | "\x07"               | "?"                  | 1
+}
+
+type Letters = List<Letter> where 1 <= it.size <= 12
+type Repeats = Int where 1 <= it <= 12
+type Columns = Int where 40 <= it <= 130
+
+fn width_of(letters: [Letter]) -> Int { letters.sum(letter => letter.width) }
+
+// Returns the name if it fits, and otherwise as much of each end as fits in half of the room.
+fn as_shown(name: [Letter], room: Int) -> Text {
+  shown = name.map(letter => letter.shown)
+  if width_of(name) <= room { return shown.join("") }
+  counts = List.filled_by(name.size, index => index + 1)
+  start = counts.count(count => 2 * width_of(name.first_items(count)) <= room)
+  end = counts.count(count => 2 * width_of(name.last_items(count)) <= room - 1)
+  "{shown.first_items(start).join("")}…{shown.last_items(end).join("")}"
+}
+
+test "any name is whole or has its middle cut out, wherever it's shown" (
+  start: Letters,
+  repeats: Repeats,
+  end: Letters,
+  columns: Columns,
+) {
+  set_time_limit(120s)
+  name = List.filled(repeats, start).flat_map(letters => letters) + end
+  var desk = desk_with_ports([name.map(letter => letter.text).join("")], columns)
+
+  // The column titles and the borders show how much room there is.
+  titles = desk.render().text().lines()[2].split_text("│").list()
+  in_list = titles[1].cut_text(" Open").0.char_count()
+  in_title = titles[3].char_count() - " Episodes of  ".size
+  expect listed_names(edit desk, 1) == [as_shown(name, in_list)]
+  expect desk.shows("╭ Episodes of {as_shown(name, in_title)} ")
+  expect desk.shows(as_shown(name, columns))
+
+  desk.press("/")
+  expect desk.shows("│ {as_shown(name, min(columns, 50) - 5)} ")
+
+  desk.press(escape)
+  desk.press("\r\r")
+  expect desk.shows("╭ Episode of {as_shown(name, columns - "╭ Episode of  ╮".char_count())} ")
+  expect desk.shows(as_shown(name, columns))
+}
+
 test "a narrow header keeps its counts and the feed's state" {
   var desk = Desk.new(sample)
   desk.session.resize((40, 10))
