@@ -5,7 +5,6 @@
 - **Does "consecutive" mean by arrival or by time?** By time. A frame that arrives late goes where its timestamp puts it, and may join two episodes into one.
 - **Does an acknowledged episode stay so when it gets another frame?** No, it's open again, since nobody has explained that frame.
 - **What if a removed port reports another error?** It comes back, with only the new frames, since a port that still has errors wasn't decommissioned.
-- **How should a long port name be shortened?** The list of ports cuts off its end, so at 80 columns TenGigabitEthernet1/0/11 and 1/0/12 look alike until one is selected. The alternative is to cut out the middle.
 - **Should acknowledgements and removals outlast the program?** SPEC.md doesn't ask for that, so nothing is saved, and the capture is never changed.
 
 ## Rules that must always hold
@@ -18,6 +17,7 @@
 7. No input is dropped without my being told.
 8. Acknowledging or removing never touches a frame that hadn't been drawn, and no frame is lost. A frame is drawn once the screen's counts include it. One that isn't when a key is taken counts as arriving after that key.
 9. Keys stay prompt in a flood, and `a` and `y` work at the first press. Frames appear without my pressing anything, also while a dialog is open or a key is held down.
+10. I can read which port I'm about to act on. The selected port's whole name is on the screen unless it's wider than the screen, and the removal dialog shows it whole.
 
 ## Other rules
 - A bad line is skipped. The screen counts those lines, and gives the number of the first and what's wrong with it.
@@ -25,7 +25,8 @@
 - Times run from the year 0 to 9999, are rounded down to a millisecond, and are shown in UTC.
 - Two identical lines are two frames. Frames of the same millisecond are listed as they arrived.
 - A port's name is case-sensitive, but ports are listed without regard to case, and with eth2 before eth10.
-- A jump matches the typed letters in order. It ignores accents, and case unless I type a capital, but a port's whole name is always the best match.
+- A name that doesn't fit keeps its start and its end, with `…` between them. Each gets half of the room, and the start gets any odd column. A character is never split, so a wide one may leave a column unused.
+- A jump matches the typed letters in order, anywhere in a whole name. It ignores accents, and case unless I type a capital, but a port's whole name is always the best match.
 - The selection stays on its port, episode and frame as others arrive. Choosing a port selects its first open episode, or its first episode if none is open.
 - The selected frame's kind and detail get up to four rows under the list, and the rest isn't shown.
 - `n`, `p`, `/` and `d` don't work while an episode's frames are shown.

@@ -26,6 +26,8 @@ Each line is one frame, `TIME PORT KIND [DETAIL]`. TIME is RFC 3339, or millisec
 
 A key acts on what was drawn. A frame that the screen's counts didn't include yet counts as arriving after the key, so it reopens the episode that it joins, or brings a removed port back. What was drawn counts as seen, however briefly: there's no pause in which to notice it.
 
+A port's name that doesn't fit has its middle cut out, as in `TenGigab…t1/0/11`, so names that differ only in the middle can look alike until one is selected. The selected port's whole name is in the title, or else on a row of its own under the lists, unless it's wider than the screen.
+
 Everything is kept in memory, and nothing is saved. A million frames load in about 2 seconds and take about 230 MB, or in about 7 seconds if they're shuffled. The list of ports suits up to some tens of thousands: 100,000 take a few seconds to load, and that grows with their square.
 
 ## What's proved
@@ -59,7 +61,7 @@ Otherwise the proofs stop at the console's state, and say nothing about keys or 
 ## What's only tested
 - **Reading:** that every line of a file or a pipe reaches the console, which lines are good, and what's read from them.
 - **Batches:** that the frames gained from several lines at once are just those of the lines. Their number is proved.
-- **The screen:** which action each key calls, what's drawn, the warnings, the opened episode's list of frames, the order of ports and jumping. src/screen.tests compares the screen with a plain model, while frames arrive between random keys. src/main.tests uses that model to check that keys which race with a live feed act on what was drawn, even on a slow terminal. Scrolling, searching and held keys have examples.
+- **The screen:** which action each key calls, what's drawn, the warnings, the opened episode's list of frames, the order of ports and jumping. src/screen.tests compares the screen with a plain model, while frames arrive between random keys. src/main.tests uses that model to check that keys which race with a live feed act on what was drawn, even on a slow terminal. src/view.tests checks how random names are shortened at random widths. Scrolling, searching and held keys have examples.
 - **The built program:** test/run.stet gives it a million frames, a real pipe and redirected input.
 - **Speed:** that a port's frames don't take quadratic time, in four orders of arrival.
 

@@ -2,6 +2,7 @@
 import extra/fuzzy
 import extra/term_ui as ui
 import extra/tui { Style }
+import ./name_label
 
 // What has been typed, and the match that the arrows have chosen. Until they do, it's the best one.
 pub data Search { typed: Text = "", chosen: Text? = none }
@@ -20,7 +21,7 @@ pub fn dialog(edit search: Search, names: [Text]) -> Outcome {
     } else {
       was = matches.find_where(index => search.chosen == names[index]) else 0
       row = ui.list("matches", matches.size, was, takes_focus: false, height: :fixed(8), at => {
-        ui.label(names[matches[at]])
+        name_label.show(names[matches[at]])
       })
 
       if row != was { search.chosen = names[matches[row]] }

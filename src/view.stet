@@ -6,12 +6,16 @@ import ./feed { Feed }
 import ./history { Episode, History }
 import ./jump
 import ./listing { Listing }
+import ./name_label
 import ./network { Network }
 import ./words
 
 const open_style = Style { color: :red, bold: true }
 const acknowledged_style = Style { color: :green }
 const warning_style = Style { color: :yellow }
+
+// A panel has a corner and a space on each side of its title.
+const title_margins = 4
 
 const port_columns = [
   ui.TableColumn { title: "Port" },
@@ -36,18 +40,22 @@ const frame_columns = [
 // This runs several times for each key, so it changes the state only in a handler.
 pub fn show(edit app: App) {
   header(app.network, app.feed)
+  var is_name_cut = false
   if app.selection is none {
     ui.panel("Ports", height: :fill, () => ui.label("No port has any errors."))
   } else if app.listing is not none {
-    frame_list(edit app)
+    is_name_cut = frame_list(edit app)
   } else {
     ui.row(height: :fill, () => {
       port_list(edit app)
-      episode_list(edit app)
+      is_name_cut = episode_list(edit app)
     })
 
     port_keys(edit app)
   }
+
+  // This row has no caption or border, so that a name as wide as the screen is still whole.
+  if is_name_cut and app.selection is some(selection) { name_label.show(selection.port_name) }
 
   feed_warnings(app.feed)
   if ui.is_pressed(:char('q'), help: "quit") { ui.quit() }
@@ -97,15 +105,28 @@ fn port_list(edit app: App) {
 
 fn port_cell(name: Str, port: History, column: Size) {
   match column {
-    0 => ui.label(name)
+    0 => name_label.show(name)
     1 => ui.label(port.open_count().with_commas(), align: :right)
     else => ui.label(port.acknowledged_count.with_commas(), align: :right)
   }
 }
 
-fn episode_list(edit app: App) {
-  title = "Episodes of {app.selection?.port_name else return}"
-  ui.panel(title, width: :fill, () => {
+// A panel with a port's name in its title. Returns true if the name had to be cut.
+fn port_panel(caption: Str, name: Str, children: fn()) -> Bool {
+  var is_cut = false
+  ui.with_size((columns, _) => {
+    shown = name_label.shortened(name, columns - title_margins - caption.size)
+    is_cut = shown != name
+    ui.panel("{caption}{shown}", height: :fill, children)
+  })
+
+  is_cut
+}
+
+// Returns true if its title had no room for the port's whole name.
+fn episode_list(edit app: App) -> Bool {
+  name = app.selection?.port_name else return false
+  port_panel("Episodes of ", name, () => {
     port = app.port() else return
     was = app.episode_row()
     chosen = ui.table_list("episodes", episode_columns, port.timeline.size, was, (row, column) => {
@@ -129,9 +150,10 @@ fn episode_cell(port: History, row: Size, column: Size) {
   }
 }
 
-fn frame_list(edit app: App) {
-  title = "Episode of {app.selection?.port_name else return}"
-  ui.panel(title, height: :fill, () => {
+// Returns true if its title had no room for the port's whole name.
+fn frame_list(edit app: App) -> Bool {
+  name = app.selection?.port_name else return false
+  port_panel("Episode of ", name, () => {
     port = app.port() else return
     listing = app.listing else return
     episode_summary(port.episode(app.episode_row()), listing)

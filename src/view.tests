@@ -354,6 +354,20 @@ test "the removal dialog shows a long name whole" {
   expect in_dialog.map(row => row.trim()).join("").contains(twelve)
 }
 
+test "names stay readable as the list scrolls and its counts grow" {
+  names = List.filled_by(30, row => "p{row + 10}{if row % 3 == 0 { "" } else { eleven }}")
+  var desk = Desk.new("noon\n{names.map(name => "0 {name} crc").join("\n")}")
+  desk.session.resize(each((80, 14), (80, 8)))
+  for row, name in names {
+    listed = if row % 3 == 0 { name } else { "{name[..8]}…t1/0/11" }
+    expect desk.selected() == "{listed} 1 0" and desk.shows(name) and desk.shows("Skipped 1")
+    desk.press(down)
+  }
+
+  desk.receive(List.filled_by(999, row => "{2000 + row * 2000} {names[29]} crc").join("\n"))
+  expect desk.selected() == "p39dist…t1/0/11 1,000 0"
+}
+
 // Each of these is one character to a reader.
 table Letter | text: Str            | shown: Str           | width: Int {
   narrow     | "x"                  | "x"                  | 1
