@@ -7,11 +7,12 @@ import settings
 import tasks
 import extra/tui
 
-// Runs a command. Each step types some keys, and waits for some text to be on the screen.
-fn play(command: exec.Command, steps: [(Str, Str)]) {
+// Starts a command on a new terminal, and returns it with the other end of that terminal.
+fn start(command: exec.Command) -> (exec.Child, net.ConnId) {
   options = exec.Start {
     input: :terminal,
     output: :terminal,
+    error: :terminal,
     rows: 24,
     columns: 80,
     input_permit: exec.any_input(),
@@ -19,6 +20,12 @@ fn play(command: exec.Command, steps: [(Str, Str)]) {
 
   :started(child) = exec.start(command, options) else panic("it didn't start")
   terminal = Exec.stream(child, :input) else panic("it has no terminal")
+  (child, terminal)
+}
+
+// Runs a command. Each step types some keys, and waits for some text to be on the screen.
+fn play(command: exec.Command, steps: [(Str, Str)]) {
+  (child, terminal) = start(command)
   var screen = tui.Pane.new(80, 24, 0)
   for (keys, text) in steps {
     terminal.add(keys.bytes)
@@ -38,6 +45,25 @@ fn wait_for(terminal: net.Conn, edit screen: tui.Pane, text: Str) {
     output = tasks.limit_waits(30s, () => terminal.next()) catch _ { none }
     _ = screen.push(output else panic("it didn't show {text}, but {screen.frame(0).text()}"))
   }
+}
+
+// Runs a shell line that names the keyboard as the capture. It has to be refused before the screen
+// opens, and leave the terminal's modes alone.
+fn expect_refused(line: Str) {
+  io.save("refused.sh", "was=$(stty -g)\n{line}\necho \"exit $?\"\n[ \"$(stty -g)\" = \"$was\" ]")
+  (child, terminal) = start("sh refused.sh")
+  var output = List<u8>()
+  while tasks.limit_waits(10s, () => terminal.next()) is some(more) {
+    output.extend(more)
+    if output.has('\x1b') { panic("{line} opened the screen") }
+  }
+
+  if not output.contains("name a capture FILE, or pipe a feed in")
+      or not output.contains("exit 2") {
+    panic("{line} printed {output.utf8_lossy()}")
+  }
+
+  if not exec.wait_for_end(child) is :exited(0) { panic("{line} changed the terminal's modes") }
 }
 
 // One port has a single episode, newest frame first, and 490 others have 2,000 episodes each. The
@@ -74,4 +100,6 @@ fn main() {
     io.save("named.sh", line)
     play("sh named.sh", [("", "1 frame  gap 5000ms  ended"), ("\r\r", "Episode of eth0")])
   }
+
+  for name in ["-", "/dev/stdin", "/dev/tty"] { expect_refused("\"$PROGRAM\" {name}") }
 }
