@@ -75,6 +75,37 @@ fn large_capture() -> Text {
   capture
 }
 
+// Whatever it's called and wherever standard input comes from, the keyboard isn't a capture.
+fn try_names_of_keyboard() {
+  for name in ["-", "/dev/stdin", "/dev/fd/0"] {
+    for input in ["", "< /dev/tty"] { expect_refused("\"$PROGRAM\" {name} {input}") }
+  }
+
+  for name in [
+    "/dev/tty", "/dev/../dev/tty", "$own", "/dev/stdout", "/dev/stderr", "alias", "link",
+  ] {
+    for feed in ["", "echo 0 eth0 crc |", "< /dev/null", "< /dev/tty"] {
+      links = "own=$(tty); ln -sf /dev/tty alias; ln -sf $own link"
+      expect_refused("{links}; {feed} \"$PROGRAM\" {name}")
+    }
+  }
+}
+
+// Another terminal, such as a serial line, is a feed like any other.
+fn try_another_terminal() {
+  io.save("serial.sh", "ln -s $(tty) serial; echo ready; exec sleep 60")
+  (child, serial) = start("sh serial.sh")
+  var screen = tui.Pane.new(80, 24, 0)
+  wait_for(serial, edit screen, "ready")
+  for line in [`"$PROGRAM" serial`, `echo | "$PROGRAM" serial`] {
+    serial.add("0 eth0 crc\n".bytes)
+    io.save("named.sh", line)
+    play("sh named.sh", [("", "1 frame  gap 5000ms  live"), ("\r\r", "Episode of eth0")])
+  }
+
+  _ = exec.stop(child, :term, 1s)
+}
+
 fn main() {
   program = settings.program("PROGRAM") else panic("PROGRAM isn't set")
   io.save("large.log", large_capture())
@@ -101,5 +132,6 @@ fn main() {
     play("sh named.sh", [("", "1 frame  gap 5000ms  ended"), ("\r\r", "Episode of eth0")])
   }
 
-  for name in ["-", "/dev/stdin", "/dev/tty"] { expect_refused("\"$PROGRAM\" {name}") }
+  try_names_of_keyboard()
+  try_another_terminal()
 }
