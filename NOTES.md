@@ -31,4 +31,4 @@
 - The selected frame's kind and detail get up to four rows under the list, and the rest isn't shown.
 - `n`, `p`, `/` and `d` don't work while an episode's frames are shown.
 - A file is read up to the size that it had at the start. The header says `live` until the input ends, and then `ended` or `failed`, and the screen stays up.
-- The exit code is 0 after `q`, 130 after Ctrl-C, 1 if the input couldn't be read or there's no terminal, and 2 for a wrong command line.
+- The exit code is 0 after `q`, 130 after Ctrl-C, 1 if the input couldn't be read or there's no terminal, and 2 for a wrong command line, which includes naming the keyboard as FILE.

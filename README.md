@@ -6,7 +6,9 @@ Build it with `stet release`, and run it on a capture file or a live feed:
     out/main sample.log
     tail -n +1 -F sample.log | out/main --gap 500
 
-`--gap` is in milliseconds, and is 5000 unless you give it. A named pipe works as the file too.
+`--gap` is in milliseconds, and is 5000 unless you give it. A named pipe works as the file too, and so does another terminal, such as a serial line.
+
+The console's own terminal is refused as the file, since reading it would swallow your keys. The rule is that the file can't be `/dev/tty`, or the terminal that standard input or output is on, by any link to them. A separate device that leads to the same keyboard, such as `/dev/console` or `/dev/tty0`, isn't recognized.
 
 Each line is one frame, `TIME PORT KIND [DETAIL]`. TIME is RFC 3339, or milliseconds since 1970. Blank lines and those that start with `#` are ignored.
 
@@ -62,7 +64,7 @@ Otherwise the proofs stop at the console's state, and say nothing about keys or 
 - **Reading:** that every line of a file or a pipe reaches the console, which lines are good, and what's read from them.
 - **Batches:** that the frames gained from several lines at once are just those of the lines. Their number is proved.
 - **The screen:** which action each key calls, what's drawn, the warnings, the opened episode's list of frames, the order of ports and jumping. src/screen.tests compares the screen with a plain model, while frames arrive between random keys. src/main.tests uses that model to check that keys which race with a live feed act on what was drawn, even on a slow terminal. src/view.tests checks how random names are shortened at random widths. Scrolling, searching and held keys have examples.
-- **The built program:** test/run.stet gives it a million frames, a real pipe and redirected input.
+- **The built program:** test/run.stet gives it a million frames, a real pipe, redirected input, a second terminal and the keyboard's names.
 - **Speed:** that a port's frames don't take quadratic time, in four orders of arrival.
 
 The lookups of rows, ports and frames that the screen makes are checked at run time, and one that fails ends the program.

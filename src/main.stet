@@ -77,10 +77,22 @@ fn run(capture: Path?, gap: QuietGap) -> ui.Ending {
   }
 }
 
+// Returns true if reading this capture, or else standard input, would take the console's keys.
+// They come from standard input if that's a terminal, and otherwise from /dev/tty. That's a device
+// of its own, so the terminal that it stands for is taken to be the one with the screen.
+fn is_keyboard(capture: Path?) -> Bool {
+  (has_keys, has_screen) = (Terminal.is_terminal(:input), Terminal.is_terminal(:output))
+  path = capture else return has_keys
+  (has_keys and io.is_same_file(path, "/dev/stdin"))
+    or (has_screen and io.is_same_file(path, "/dev/stdout"))
+    or ((has_keys or has_screen) and io.is_same_file(path, "/dev/tty"))
+}
+
 fn main() -> u8 {
   options = cli.read<Options>("episodes") catch e { return cli.report(e) }
   capture = options.file?.path()
-  if capture is none and Terminal.is_terminal(:input) {
+  is_refused = is_keyboard(capture) catch e { return io.report(1, "episodes: {e}") }
+  if is_refused {
     return cli.report(cli.invalid("episodes", "name a capture FILE, or pipe a feed in"))
   }
 

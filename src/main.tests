@@ -18,7 +18,7 @@ fn disk_with_capture() -> FakeDisk {
 with Env = FakeEnv { vars: Map(), arguments: ["errors.log"] },
   Exec, Scripts = FakeExec.new(),
   Net = FakeStreams.new(),
-  Fs, Disk = disk_with_capture(),
+  Fs, Disk, FileInfo = disk_with_capture(),
   Log = FakeLog.new(),
   Signals = FakeSignals.new(),
   Stdin = FakeStdin { input: [], stays_open: true },

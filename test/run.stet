@@ -1,5 +1,6 @@
 // Types into the built program, PROGRAM, on a terminal of its own, and checks what it draws. It
-// covers what the fakes can't: a million frames, and a real pipe beside a real keyboard.
+// covers what the fakes can't: a million frames, a real pipe beside a real keyboard, and that
+// keyboard's names.
 import exec
 import io
 import net
