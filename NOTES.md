@@ -1,11 +1,7 @@
 # Notes
 
 ## Open questions
-- **What does a capture look like?** SPEC.md gives no format. The program reads text with one frame on each line, `TIME PORT KIND [DETAIL]`, and doesn't read pcap.
-- **Does "consecutive" mean by arrival or by time?** By time. A frame that arrives late goes where its timestamp puts it, and may join two episodes into one.
-- **Does an acknowledged episode stay so when it gets another frame?** No, it's open again, since nobody has explained that frame.
-- **What if a removed port reports another error?** It comes back, with only the new frames, since a port that still has errors wasn't decommissioned.
-- **Should acknowledgements and removals outlast the program?** SPEC.md doesn't ask for that, so nothing is saved, and the capture is never changed.
+None.
 
 ## Rules that must always hold
 1. Two consecutive frames of a port are in the same episode exactly when they're at most the quiet gap apart.
@@ -20,6 +16,11 @@
 10. I can read which port I'm about to act on. The selected port's whole name is on the screen unless it's wider than the screen, and the removal dialog shows it whole.
 
 ## Other rules
+- A capture is text, with one frame on each line as README.md shows. The program doesn't read pcap.
+- Frames are consecutive by time, and not by arrival. One that arrives late goes where its timestamp puts it, and may join two episodes into one.
+- An acknowledged episode that gets another frame is open again.
+- A removed port that reports another error comes back, with only the new frames.
+- Acknowledgements and removals aren't saved, and the capture is never changed.
 - A bad line is skipped. The screen counts those lines, and gives the number of the first and what's wrong with it.
 - A line ends in LF or CR LF, and one with a carriage return in the middle is bad, even if it's a comment. A live feed's line isn't taken until it has ended, so a feed that has only carriage returns shows nothing until it closes.
 - Times run from the year 0 to 9999, are rounded down to a millisecond, and are shown in UTC.
