@@ -12,7 +12,7 @@ None.
 6. Acknowledging or removing affects only what I chose, even while frames are arriving.
 7. No input is dropped without my being told.
 8. Acknowledging or removing never touches a frame that hadn't been drawn, and no frame is lost. A frame is drawn once the screen's counts include it. One that isn't when a key is taken counts as arriving after that key.
-9. Keys stay prompt in a flood, and `a` and `y` work at the first press. Frames appear without my pressing anything, also while a dialog is open or a key is held down.
+9. Large captures load quickly, keys stay prompt in a flood, and `a` and `y` work at the first press. Frames appear without my pressing anything, also while a dialog is open or a key is held down.
 10. I can read which port I'm about to act on. The selected port's whole name is on the screen unless it's wider than the screen, and the removal dialog shows it whole.
 
 ## Other rules
