@@ -8,19 +8,28 @@ None.
 2. Every frame is in exactly one episode, of its own port.
 3. No episode points at a missing frame, and no frame is in a missing episode, whatever I acknowledge or remove.
 4. The header's counts are right, and the acknowledged count never exceeds the total.
-5. A new error is never hidden in an episode that I acknowledged earlier.
-6. Acknowledging or removing affects only what I chose, even while frames are arriving.
+5. A new error is never hidden in an episode that I acknowledged earlier. An episode is acknowledged exactly when all of its frames are. The one limit is that a new frame identical to a saved one that wasn't read again is taken for it.
+6. Acknowledging, explaining, taking back or removing affects only what I chose, even while frames are arriving.
 7. No input is dropped without my being told.
-8. Acknowledging or removing never touches a frame that hadn't been drawn, and no frame is lost. A frame is drawn once the screen's counts include it. One that isn't when a key is taken counts as arriving after that key.
+8. Acknowledging, explaining or removing never touches a frame that hadn't been drawn, and no frame is lost. A frame is drawn once the screen's counts include it. One that isn't when a key is taken counts as arriving after that key.
 9. Large captures load quickly, keys stay prompt in a flood, and `a` and `y` work at the first press. Frames appear without my pressing anything, also while a dialog is open or a key is held down.
 10. I can read which port I'm about to act on. The selected port's whole name is on the screen unless it's wider than the screen, and the removal dialog shows it whole.
+11. No frame is acknowledged, given a note or left out unless I did that to it, whatever the input and the gap are after a restart.
+12. With a journal, whatever the screen showed as done is still done after a restart, however the console ended. An action that a crash cuts short is lost whole, and one that can't be saved doesn't happen.
+13. The capture is never changed, and neither is a file that's refused as a journal.
+14. Without a journal, nothing is saved and nothing is slower. With one, a million saved frames load in seconds, and acknowledging an ordinary episode stays prompt.
 
 ## Other rules
 - A capture is text, with one frame on each line as README.md shows. The program doesn't read pcap.
 - Frames are consecutive by time, and not by arrival. One that arrives late goes where its timestamp puts it, and may join two episodes into one.
-- An acknowledged episode that gets another frame is open again.
+- An acknowledged episode that gets another frame is open again, unless the journal has that frame as acknowledged.
 - A removed port that reports another error comes back, with only the new frames.
-- Acknowledgements and removals aren't saved, and the capture is never changed.
+- Frames are recognized by the millisecond, and by the exact bytes of their kind and detail, even bytes that aren't UTF-8 and so look alike.
+- Only frames that were removed in earlier runs count as left out. One that's left out, or removed in this run, still counts among its identical frames.
+- A key that would change no frame saves nothing, so it neither brings up `Not saved:` nor clears it.
+- A journal that's moved, replaced or changed while the console runs can't be saved to.
+- The `Explain` box closes at Enter, even if the note can't be saved.
+- Any kind of white space is dropped from a note's ends.
 - A bad line is skipped. The screen counts those lines, and gives the number of the first and what's wrong with it.
 - A line ends in LF or CR LF, and one with a carriage return in the middle is bad, even if it's a comment. A live feed's line isn't taken until it has ended, so a feed that has only carriage returns shows nothing until it closes.
 - Times run from the year 0 to 9999, are rounded down to a millisecond, and are shown in UTC.
@@ -32,4 +41,4 @@ None.
 - The selected frame's kind and detail get up to four rows under the list, and the rest isn't shown.
 - `n`, `p`, `/` and `d` don't work while an episode's frames are shown.
 - A file is read up to the size that it had at the start. The header says `live` until the input ends, and then `ended` or `failed`, and the screen stays up.
-- The exit code is 0 after `q`, 130 after Ctrl-C, 1 if the input couldn't be read or there's no terminal, and 2 for a wrong command line, which includes naming the keyboard as FILE.
+- The exit code is 0 after `q`, 130 after Ctrl-C, 1 if the input couldn't be read, the journal is refused or there's no terminal, and 2 for a wrong command line, which includes naming the keyboard as FILE.
