@@ -4,6 +4,7 @@ import ./frame { Millis }
 import ./history { History, QuietGap }
 import ./jump { Search }
 import ./listing { Listing }
+import ./mark { Change }
 import ./network {
   Network, adds_to_port, gains_one_more, keeps_other_ports, only_gains, total_frames,
 }
@@ -132,17 +133,20 @@ pub fn App.select_episode(edit self, row: Size) {
   selection.at = @network.ports[selection.port_name].episode(row).first
 }
 
-pub fn App.acknowledge(edit self) {
-  // The selected episode gets the mark, and no other does.
+pub fn App.mark_episode(edit self, change: Change) {
+  // The selected episode's frames get the change, and no other frame does.
   claim @selection == old @selection
   claim if @selection is some(selection) {
     name = selection.port_name
-    history.marks_only((old @network).ports[name], @network.ports[name], (old self).episode_row())
+    was = (old @network).ports[name]
+    history.marks_only(was, @network.ports[name], was.members((old self).episode_row()), change)
       and keeps_other_ports(old @network, @network, name)
   }
 
   selection = @selection else return
-  @network.acknowledge(selection.port_name, @episode_row())
+  row = @episode_row()
+  chosen = copy @network.ports[selection.port_name].members(row)
+  @network.mark(selection.port_name, row, chosen, change)
 }
 
 // Removes the selected port, and selects its neighbor.

@@ -8,6 +8,7 @@ type Step =
   | choose_port(u8)
   | choose_episode(u8)
   | acknowledge
+  | take_back
   | remove
 
 const gap = 3
@@ -63,12 +64,12 @@ test "the console agrees with a plain list of frames" (steps: List<Step>) {
       (:choose_episode(row), some(selection)) => {
         app.select_episode(Int(row) % model_episodes(model, selection.port_name).size)
       }
-      (:acknowledge, some(selection)) => {
-        app.acknowledge()
+      (:acknowledge | :take_back, some(selection)) => {
+        app.mark_episode(if step is :acknowledge { :acknowledge } else { :take_back })
         for frames in model_episodes(model, selection.port_name) {
           if not frames.any(seen => seen.at == selection.at) { continue }
           for edit seen in model {
-            if frames.has(seen) { seen.is_explained = true }
+            if frames.has(seen) { seen.is_explained = step is :acknowledge }
           }
         }
       }

@@ -3,6 +3,7 @@ must only panic explicitly
 
 import idmap { Groups, Id, IdMap }
 import ./frame { Frame, Millis }
+import ./mark { Change, Mark }
 import ./rows { Rows }
 
 // The longest silence, in milliseconds, that doesn't end an episode.
@@ -14,6 +15,8 @@ pub data Episode { first: Millis, last: Millis, is_acknowledged: Bool = false }
 pub type History {
   pub readonly gap: QuietGap,
   pub readonly frames: IdMap<Frame> = IdMap.new(),
+  // Each frame's mark, in the order of `frames.values`.
+  pub readonly marks: List<Mark> = [],
   pub readonly episodes: IdMap<Episode> = IdMap.new(),
   pub readonly grouping: Groups<Episode, Frame> = Groups.new(),
   // The episodes, from the earliest to the latest.
@@ -56,6 +59,13 @@ pub type History {
       }
     }
   }
+  // An episode is acknowledged exactly when all of its frames are.
+  claim @marks.size == @frames.values.size
+  claim every id in @timeline.items {
+    @episodes.at(id).is_acknowledged == every member: Id<Frame> {
+      if @grouping.owner_of(member) == id { @marks[@frames.position_of(member)].is_acknowledged }
+    }
+  }
   // The running count is right.
   claim @acknowledged_count == @episodes.values.count(episode => episode.is_acknowledged)
 
@@ -76,6 +86,7 @@ pub spec fn is_near(episode: Episode, at: Int, gap: Int) -> Bool {
 pub spec fn adds_only(was: History, now: History, added: Frame) -> Bool {
   now.gap == was.gap
     and now.frames.values == was.frames.values + [added]
+    and now.marks == was.marks + [Mark {}]
     and reopens_for_new_frames(was, now)
     and keeps_distant_episodes(was, now, added.at)
 }
@@ -86,6 +97,7 @@ pub spec fn only_gains(was: History, now: History) -> Bool {
   now.gap == was.gap
     and kept <= frames.size
     and frames[..kept] == was.frames.values
+    and now.marks[..kept] == was.marks
     and reopens_for_new_frames(was, now)
     and every id in was.timeline.items {
       is_untouched(was, now, id)
@@ -117,16 +129,21 @@ pub spec fn is_untouched(was: History, now: History, id: Id<Episode>) -> Bool {
   }
 }
 
-// The episode at this position gets the mark, and nothing else changes but the count.
-pub spec fn marks_only(was: History, now: History, position: Int) -> Bool {
+// The chosen frames get the change, and no other frame does. The episodes keep their frames.
+pub spec fn marks_only(was: History, now: History, chosen: [Id<Frame>], change: Change) -> Bool {
   now.gap == was.gap
     and identical(now.frames, was.frames)
     and identical(now.grouping, was.grouping)
     and now.timeline.items == was.timeline.items
-    and every row, id in now.timeline.items {
-      before = was.episodes.at(id)
-      now.episodes.at(id)
-        == Episode { ..before, is_acknowledged: before.is_acknowledged or row == position }
+    and (every id in now.timeline.items {
+      (before, after) = (was.episodes.at(id), now.episodes.at(id))
+      after.first == before.first and after.last == before.last
+    })
+    and every id: Id<Frame> {
+      if was.frames.has(id) {
+        now.mark_of(id)
+          == if chosen.has(id) { was.mark_of(id).after(change) } else { was.mark_of(id) }
+      }
     }
 }
 
@@ -202,6 +219,12 @@ pub fn History.members(self, position: Size) -> [Id<Frame>] {
   @grouping.members_of(@timeline.at(position))
 }
 
+pub fn History.mark_of(self, id: Id<Frame>) -> read Mark {
+  require @frames.has(id)
+
+  @marks[@frames.position_of(id)]
+}
+
 // Returns the position of the earliest episode that's open.
 pub fn History.first_open(self) -> Size? {
   for position in 0..@timeline.size {
@@ -222,15 +245,24 @@ pub fn History.position_at(self, at: Millis) -> Size {
   @timeline.size.partition_point(position => at - @episode(position).last > @gap)
 }
 
-pub fn History.acknowledge(edit self, position: Size) {
+// Changes the marks of some of the frames of the episode at this position.
+pub fn History.mark(edit self, position: Size, chosen: [Id<Frame>], change: Change) {
   require position < @timeline.size
+  require every member in chosen { @grouping.owner_of(member) == @timeline.at(position) }
 
-  claim marks_only(old self, self, position)
+  claim marks_only(old self, self, chosen, change)
 
-  edit episode = @episodes.at(@timeline.at(position))
-  if episode.is_acknowledged { return }
-  episode.is_acknowledged = true
-  @acknowledged_count += 1
+  id = @timeline.at(position)
+  for member in chosen {
+    edit changed = @marks[@frames.position_of(member)]
+    changed = changed.after(change)
+  }
+
+  members = @grouping.members_of(id)
+  is_acknowledged = members.all(member => @marks[@frames.position_of(member)].is_acknowledged)
+  edit episode = @episodes.at(id)
+  @acknowledged_count += Int(is_acknowledged) - Int(episode.is_acknowledged)
+  episode.is_acknowledged = is_acknowledged
 }
 
 // Adds a frame, which may be earlier than those that are here. Its episode is then open.
@@ -258,6 +290,7 @@ fn History.start_episode(edit self, position: Size, take frame: Frame) {
   id = @episodes.add(Episode { first: frame.at, last: frame.at })
   @timeline.insert(position, id)
   @grouping.put(id, @frames.add(frame))
+  @marks.push(Mark {})
 }
 
 fn History.extend_episode(edit self, position: Size, take frame: Frame) {
@@ -273,6 +306,7 @@ fn History.extend_episode(edit self, position: Size, take frame: Frame) {
   }
 
   @grouping.put(id, @frames.add(frame))
+  @marks.push(Mark {})
 }
 
 // Makes one episode of those at `position` and after it, for a frame that falls between them.
@@ -297,6 +331,7 @@ fn History.join_episodes(edit self, position: Size, take frame: Frame) {
 
   @episodes.at(kept) = joined
   @grouping.put(kept, @frames.add(frame))
+  @marks.push(Mark {})
 }
 
 // Only the claims need `episodes` and `frames`.

@@ -62,7 +62,11 @@ test "frames in any order are grouped as if they were sorted" (
   expect history_of(gap, times).times() == split_at_gaps(gap, times)
 }
 
-fn History.marks(self) -> List<Bool> {
+fn History.acknowledge(edit self, position: Size) {
+  @mark(position, copy @members(position), :acknowledge)
+}
+
+fn History.states(self) -> List<Bool> {
   List.filled_by(@timeline.size, position => @episode(position).is_acknowledged)
 }
 
@@ -70,8 +74,19 @@ test "acknowledging twice counts once" {
   var history = history_of(10, [0, 20])
   history.acknowledge(1)
   history.acknowledge(1)
-  expect history.marks() == [false, true]
+  expect history.states() == [false, true]
   expect history.acknowledged_count == 1 and history.open_count() == 1
+}
+
+test "an episode is acknowledged once all of its frames are, and until one is taken back" {
+  var history = history_of(10, [0, 5, 20])
+  (first, second) = (history.members(0)[0], history.members(0)[1])
+  history.mark(0, [first], :acknowledge)
+  expect history.states() == [false, false]
+  history.mark(0, [second], :acknowledge)
+  expect history.states() == [true, false] and history.acknowledged_count == 1
+  history.mark(0, [each(first, second)], :take_back)
+  expect history.states() == [false, false] and history.acknowledged_count == 0
 }
 
 test "a new frame reopens its own episode, and no other" {
@@ -80,7 +95,7 @@ test "a new frame reopens its own episode, and no other" {
   (at, marks): (Millis, List<Bool>) =
     each((20, [true, false, true]), (10, [false, true]), (40, [true, true, false, true]))
   history.add(Frame { at, kind: "crc" })
-  expect history.marks() == marks and history.open_count() == 1
+  expect history.states() == marks and history.open_count() == 1
 }
 
 type Order = oldest_first | newest_first | shuffled | one_capture_after_another

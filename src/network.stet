@@ -1,6 +1,8 @@
 // Every port that has reported an error.
+import idmap { Id }
 import ./frame { Frame }
 import ./history { History, QuietGap }
+import ./mark { Change }
 
 pub type Network {
   pub readonly gap: QuietGap,
@@ -74,15 +76,15 @@ pub fn Network.add(edit self, name: Str, take frame: Frame) {
   @ports[name].add(frame)
 }
 
-// Acknowledges the episode at this position in the port's timeline.
-pub fn Network.acknowledge(edit self, name: Str, position: Size) {
+// Changes the marks of some of the frames of the episode at this position in the port's timeline.
+pub fn Network.mark(edit self, name: Str, position: Size, chosen: [Id<Frame>], change: Change) {
   claim @ports.get(name) is some(port)
     and (old @ports).get(name) is some(was)
-    and history.marks_only(was, port, position)
+    and history.marks_only(was, port, chosen, change)
 
   claim keeps_other_ports(old self, self, name)
 
-  @ports[name].acknowledge(position)
+  @ports[name].mark(position, chosen, change)
 }
 
 // Removes a port, with its episodes and their frames.

@@ -28,6 +28,7 @@ pub table Key | typed: Str {
   d           | "d"
   n           | "n"
   p           | "p"
+  u           | "u"
   y           | "y"
 }
 
@@ -140,10 +141,10 @@ pub fn Model.press(edit self, key: Key) {
       @place = :frames
       @select(:frames, 0)
     }
-    (:a, :episodes | :frames) => {
+    (:a | :u, :episodes | :frames) => {
       episode = @episode()
       for edit one in @seen {
-        if episode.has(one) { one.is_explained = true }
+        if episode.has(one) { one.is_explained = key is :a }
       }
     }
     (:n, :ports | :episodes) => @move(:ports, @row(:ports) + 1)

@@ -75,6 +75,11 @@ fn port_keys(edit app: App) {
   if ui.is_pressed(:char('d'), help: "remove") { app.is_confirming_removal = true }
 }
 
+fn episode_keys(edit app: App) {
+  if ui.is_pressed(:char('a'), help: "ack") { app.mark_episode(:acknowledge) }
+  if ui.is_pressed(:char('u'), help: "reopen") { app.mark_episode(:take_back) }
+}
+
 fn header(network: Network, feed: Feed) {
   ui.row(gap: 2, () => {
     ui.label("{network.open_count().with_commas()} open", style: open_style)
@@ -135,7 +140,7 @@ fn episode_list(edit app: App) -> Bool {
 
     if chosen != was { app.select_episode(chosen) }
     if ui.is_pressed(:enter, help: "frames") or ui.is_pressed(:right) { app.open_episode() }
-    if ui.is_pressed(:char('a'), help: "ack") { app.acknowledge() }
+    episode_keys(edit app)
     if ui.is_pressed(:escape, help: "ports") or ui.is_pressed(:left) { ui.focus("ports") }
   })
 }
@@ -168,7 +173,7 @@ fn frame_list(edit app: App) -> Bool {
     ui.column(height: :at_most(4), () => ui.text("{selected.kind} {selected.detail}"))
 
     if chosen != was { app.select_frame(chosen) }
-    if ui.is_pressed(:char('a'), help: "ack") { app.acknowledge() }
+    episode_keys(edit app)
     if ui.is_pressed(:escape, help: "episodes") or ui.is_pressed(:left) {
       app.close_episode()
       ui.focus("episodes")

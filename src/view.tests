@@ -141,6 +141,20 @@ test "the list of ports counts each one's open and acknowledged episodes" {
   expect desk.selected() == "eth2 1 0"
 }
 
+test "u takes back the selected episode's acknowledgement, from either list" {
+  var desk = Desk.new(sample)
+  desk.press("n\ra{down}a{each("", "\r")}uu")
+  expect desk.shows("3 open  1 acknowledged")
+  desk.press(escape)
+  expect desk.shows("ack   1970-01-01 00:00:00.000") and desk.shows("open  1970-01-01 00:00:02.001")
+}
+
+test "u does nothing in the list of ports" {
+  var desk = Desk.new(sample)
+  desk.press("\ra{left}u")
+  expect desk.shows("3 open  1 acknowledged")
+}
+
 test "a does nothing in the list of ports" {
   var desk = Desk.new(sample)
   desk.press("a")
