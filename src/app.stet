@@ -1,6 +1,8 @@
 // The console's state, and what the technician can do to it. It knows nothing about the screen.
+import idmap { Id }
+import unicode
 import ./feed { Feed, News, must_count }
-import ./frame { Millis }
+import ./frame { Frame, Millis }
 import ./history { History, QuietGap }
 import ./jump { Search }
 import ./listing { Listing }
@@ -8,10 +10,14 @@ import ./mark { Change }
 import ./network {
   Network, adds_to_port, gains_one_more, keeps_other_ports, only_gains, total_frames,
 }
+import ./notes { Notes }
 
 // A port, and a time within one of its episodes. Unlike a row's number, these mean the same
 // episode after new frames have added others or joined it to its neighbor.
 pub data Selection { port_name: Text, at: Millis }
+
+// A note that's being typed, and the frames that the selected episode had when that began.
+pub data Draft { frames: List<Id<Frame>>, typed: Text = "" }
 
 pub type App {
   pub readonly network: Network,
@@ -19,6 +25,9 @@ pub type App {
   pub readonly selection: Selection? = none,
   // The selected episode's frames, while it's opened.
   pub readonly listing: Listing? = none,
+  // The selected episode's notes.
+  pub readonly notes: Notes? = none,
+  pub draft: Draft? = none,
   pub is_confirming_removal: Bool = false,
   pub search: Search? = none,
 }
@@ -64,11 +73,15 @@ pub fn App.receive(edit self, batch: [News]) {
     }
   }
 
-  if @selection is none and not @network.names.is_empty() { @selection = first_choice(@network, 0) }
-  row = @episode_row()
-  if @selection is some(selection) and edit @listing is some(listing) {
-    listing.catch_up(@network.ports[selection.port_name], row)
+  if @selection is none and not @network.names.is_empty() {
+    @selection = first_choice(@network, 0)
+    @notes = @find_notes()
   }
+
+  selection = @selection else return
+  (port, row) = (@network.ports[selection.port_name], @episode_row())
+  if edit @listing is some(listing) { listing.catch_up(port, row) }
+  if edit @notes is some(notes) { notes.catch_up(port, row) }
 }
 
 fn take_in(edit feed: Feed, edit network: Network, news: News) {
@@ -108,11 +121,14 @@ pub fn App.episode_row(self) -> Size {
   @network.ports[selection.port_name].position_at(selection.at)
 }
 
+fn App.find_notes(self) -> Notes? { Notes.new(try @port(), @episode_row()) }
+
 pub fn App.select_port(edit self, row: Size) {
   claim @selection?.port_name == @network.names[row] and identical(@network, old @network)
 
   @close_episode()
   @selection = first_choice(@network, row)
+  @notes = @find_notes()
 }
 
 // Returns the first open episode of the port in this row, or else its first episode.
@@ -131,6 +147,7 @@ pub fn App.select_episode(edit self, row: Size) {
   @close_episode()
   edit selection = @selection else return
   selection.at = @network.ports[selection.port_name].episode(row).first
+  @notes = @find_notes()
 }
 
 pub fn App.mark_episode(edit self, change: Change) {
@@ -143,10 +160,34 @@ pub fn App.mark_episode(edit self, change: Change) {
       and keeps_other_ports(old @network, @network, name)
   }
 
+  @mark(@episode_frames(), change)
+}
+
+fn App.episode_frames(self) -> List<Id<Frame>> {
+  port = @port() else return []
+  copy port.members(@episode_row())
+}
+
+// Changes the marks of some of the selected episode's frames.
+fn App.mark(edit self, chosen: [Id<Frame>], change: Change) {
   selection = @selection else return
-  row = @episode_row()
-  chosen = copy @network.ports[selection.port_name].members(row)
-  @network.mark(selection.port_name, row, chosen, change)
+  @network.mark(selection.port_name, @episode_row(), chosen, change)
+  @notes = @find_notes()
+}
+
+// The episode has to stay selected until the draft is finished or dropped.
+pub fn App.start_draft(edit self) {
+  claim only_looks(old self, self)
+  claim if @port() is some(port) { @draft == Draft { frames: port.members(@episode_row()) } }
+
+  @draft = Draft { frames: @episode_frames() }
+}
+
+// Acknowledges the draft's frames, and gives them its note.
+pub fn App.finish_draft(edit self) {
+  draft = @draft.take() else return
+  note = unicode.trim(draft.typed)
+  @mark(draft.frames, :explain(if note.is_empty() { none } else { Frozen.of(Text(note)) }))
 }
 
 // Removes the selected port, and selects its neighbor.
@@ -169,6 +210,8 @@ pub fn App.remove_port(edit self) {
   if not @network.names.is_empty() {
     @selection = first_choice(@network, min(row, @network.names.size - 1))
   }
+
+  @notes = @find_notes()
 }
 
 // Looking at an episode's frames acknowledges nothing, and leaves that episode selected.

@@ -10,7 +10,12 @@ import ./rows { Rows }
 pub type QuietGap = Int where 0 <= it
 
 // `first` and `last` are the times of its earliest and latest frames.
-pub data Episode { first: Millis, last: Millis, is_acknowledged: Bool = false }
+pub data Episode {
+  first: Millis,
+  last: Millis,
+  is_acknowledged: Bool = false,
+  has_note: Bool = false,
+}
 
 pub type History {
   pub readonly gap: QuietGap,
@@ -64,6 +69,12 @@ pub type History {
   claim every id in @timeline.items {
     @episodes.at(id).is_acknowledged == every member: Id<Frame> {
       if @grouping.owner_of(member) == id { @marks[@frames.position_of(member)].is_acknowledged }
+    }
+  }
+  // It has a note exactly when one of its frames has.
+  claim every id in @timeline.items {
+    @episodes.at(id).has_note == any member: Id<Frame> {
+      @grouping.owner_of(member) == id and @marks[@frames.position_of(member)].note is not none
     }
   }
   // The running count is right.
@@ -263,6 +274,7 @@ pub fn History.mark(edit self, position: Size, chosen: [Id<Frame>], change: Chan
   edit episode = @episodes.at(id)
   @acknowledged_count += Int(is_acknowledged) - Int(episode.is_acknowledged)
   episode.is_acknowledged = is_acknowledged
+  episode.has_note = members.any(member => @marks[@frames.position_of(member)].note is not none)
 }
 
 // Adds a frame, which may be earlier than those that are here. Its episode is then open.
@@ -303,6 +315,7 @@ fn History.extend_episode(edit self, position: Size, take frame: Frame) {
   @episodes.at(id) = Episode {
     first: min(episode.first, frame.at),
     last: max(episode.last, frame.at),
+    has_note: episode.has_note,
   }
 
   @grouping.put(id, @frames.add(frame))
@@ -314,7 +327,12 @@ fn History.join_episodes(edit self, position: Size, take frame: Frame) {
   proved require position == @position_at(frame.at) and @is_reached_from(position + 1, frame.at)
 
   (earlier, later) = (@timeline.at(position), @timeline.at(position + 1))
-  joined = Episode { first: @episodes.at(earlier).first, last: @episodes.at(later).last }
+  joined = Episode {
+    first: @episodes.at(earlier).first,
+    last: @episodes.at(later).last,
+    has_note: @episodes.at(earlier).has_note or @episodes.at(later).has_note,
+  }
+
   if @episodes.at(earlier).is_acknowledged { @acknowledged_count -= 1 }
   if @episodes.at(later).is_acknowledged { @acknowledged_count -= 1 }
 

@@ -42,6 +42,6 @@ pub fn Listing.selected_row(self, port: History) -> Size {
 pub fn Listing.select(edit self, row: Size) { @selected = @frames[row] }
 
 // Frames of the same millisecond stay in the order that they arrived.
-fn order(port: History, id: Id<Frame>) -> (Millis, Size) {
+pub fn order(port: History, id: Id<Frame>) -> (Millis, Size) {
   (port.frames.at(id).at, port.frames.position_of(id))
 }

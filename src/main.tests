@@ -292,7 +292,7 @@ test "keys act on what was drawn, and the other frames count as arriving after t
   })
 
   typing = tasks.Notify.new()
-  with Inbox = Queue<News>.new(max_unread_lines), Glass = Record.new(12 + arrivals.size) {
+  with Inbox = Queue<News>.new(max_unread_lines), Glass = Record.new(14 + arrivals.size) {
     with ScreenIo = SlowScreen { delay: each(0ms, 10ms, 1s), typing } {
       _ = tasks.race(() => console.run(App.new(1000)), () => act_out(happenings, typing))
     }
@@ -318,7 +318,7 @@ test "keys act on what was drawn, and the other frames count as arriving after t
 test "frames appear while a key is held down, even in a dialog" {
   run_as_written()
   pipe_in(steady_feed(300))
-  (first_key, held) = each(("\r", "a"), ("d", "x"), ("/", "\x7f"))
+  (first_key, held) = each(("\r", "a"), ("d", "x"), ("/", "\x7f"), ("\re", "x"))
   Stdin.after(50ms, first_key)
   for at in 51..250 { Stdin.after(Duration.from_ms(at), held) }
   Stdin.after(250ms, "\x03")

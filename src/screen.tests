@@ -26,6 +26,7 @@ pub table Key | typed: Str {
   escape      | escape
   a           | "a"
   d           | "d"
+  e           | "e"
   n           | "n"
   p           | "p"
   u           | "u"
@@ -34,7 +35,14 @@ pub table Key | typed: Str {
 
 // Random keys alone would seldom open an episode, so `go` takes several at once.
 type Step = arrive(Arrival) | bad_line | press(Key) | go(Route) | jump(PortName)
-pub type Route = to_episodes | to_frames | to_next_episode_and_acknowledge | to_remove
+
+pub type Route =
+  | to_episodes
+  | to_frames
+  | to_next_episode_and_acknowledge
+  | to_remove
+  | to_explain
+  | to_explain_next_episode
 
 pub fn Route.keys(self) -> List<Key> {
   match self {
@@ -42,10 +50,23 @@ pub fn Route.keys(self) -> List<Key> {
     :to_frames => [:escape, :escape, :enter, :down, :enter, :down]
     :to_next_episode_and_acknowledge => [:escape, :escape, :enter, :down, :a]
     :to_remove => [:escape, :d, :y]
+    :to_explain => [:escape, :escape, :enter, :e, :y]
+    :to_explain_next_episode => [:escape, :escape, :enter, :down, :e, :n, :enter]
   }
 }
 
-data Seen { port_name: PortName, at: Millis, kind: Kind, line: Int, is_explained: Bool = false }
+data Seen {
+  port_name: PortName,
+  at: Millis,
+  kind: Kind,
+  line: Int,
+  is_explained: Bool = false,
+  note: Text = "",
+}
+
+// The lines of the frames that are being explained, and what's been typed on each side of the
+// cursor.
+data Draft { lines: List<Int>, before: Text = "", after: Text = "" }
 
 type Place = ports | episodes | frames
 
@@ -57,6 +78,7 @@ pub type Model {
   selected_line: Int? = none,
   place: Place = :ports,
   is_asking: Bool = false,
+  draft: Draft? = none,
 }
 
 pub fn Model.new() -> Model { Model {} }
@@ -130,6 +152,7 @@ pub fn Model.press(edit self, key: Key) {
     return
   }
 
+  if @draft is not none { return @type_in_box(key) }
   match (key, @place) {
     (:up, _) => @move(@place, @row(@place) - 1)
     (:down, _) => @move(@place, @row(@place) + 1)
@@ -147,11 +170,33 @@ pub fn Model.press(edit self, key: Key) {
         if episode.has(one) { one.is_explained = key is :a }
       }
     }
+    (:e, :episodes | :frames) => @draft = Draft { lines: @episode().map(one => one.line) }
     (:n, :ports | :episodes) => @move(:ports, @row(:ports) + 1)
     (:p, :ports | :episodes) => @move(:ports, @row(:ports) - 1)
     (:d, :ports | :episodes) => @is_asking = true
     else => {}
   }
+}
+
+fn Model.type_in_box(edit self, key: Key) {
+  var draft = @draft.take() else return
+  whole = draft.before + draft.after
+  match key {
+    :escape => return
+    :enter => {
+      for edit one in @seen {
+        if draft.lines.has(one.line) { (one.is_explained, one.note) = (true, whole) }
+      }
+
+      return
+    }
+    :home => (draft.before, draft.after) = ("", whole)
+    :end => (draft.before, draft.after) = (whole, "")
+    :up | :down => {}
+    else => draft.before.add(key.typed)
+  }
+
+  @draft = draft
 }
 
 fn Model.remove_port(edit self) {
@@ -175,8 +220,18 @@ pub fn Model.arrive_together(edit self, batch: [Arrival]) {
   if not batch.is_empty() and @seen.size == batch.size { @select(:ports, 0) }
 }
 
-fn state_word(episode: [Seen]) -> Str {
-  if is_explained(episode) { "ack" } else { "open" }
+fn state_word(episode: [Seen]) -> Text {
+  star = if episode.any(one => one.note != "") { "*" } else { "" }
+  if is_explained(episode) { "ack{star}" } else { "open{star}" }
+}
+
+fn note_rows(episode: [Seen]) -> List<Text> {
+  var notes = List<Text>()
+  for one in episode {
+    if one.note != "" { notes.push_unique(one.note) }
+  }
+
+  if notes.is_empty() { [] } else { ["Note: {notes.join("; ")}"] }
 }
 
 fn length_of(episode: [Seen]) -> Text { words.length(episode[episode.size - 1].at - episode[0].at) }
@@ -235,12 +290,21 @@ pub fn expect_same(shown: tui.Frame, model: Model) {
   }
 
   expect screen.contains("Remove this port?") == model.is_asking
+  expect screen.contains("╭ Explain ") == (model.draft is not none)
   if model.seen.is_empty() {
+    expect screen.count("Note:") == 0
     expect panel_rows(screen, 0) == ["No port has any errors."]
     return
   }
 
   selected = model.frame()
+  shown_notes = screen.lines().filter(line => line.starts_with("Note:")).map(line => squeezed(line))
+  expect shown_notes == note_rows(model.episode())
+  if model.draft is some(draft) {
+    expect screen.contains("│ {draft.before}{draft.after} ")
+    return
+  }
+
   if model.is_asking {
     episodes = model.episodes().size.with_noun("episode", "episodes")
     frames = model.episodes().sum(episode => episode.size).with_noun("frame", "frames")
@@ -277,7 +341,7 @@ fn take_step(edit desk: Desk, edit model: Model, step: Step) {
     :go(route) => for key in route.keys() { take_step(edit desk, edit model, :press(key)) }
     :jump(name) => {
       row = model.ports().find(name) else return
-      if model.is_asking or model.place is :frames { return }
+      if model.is_asking or model.draft is not none or model.place is :frames { return }
       desk.press("/{name.name}\r")
       model.select(:ports, row)
     }
@@ -292,7 +356,7 @@ test "the screen agrees with a plain model" (capture: Arrivals, steps: Steps) {
   var desk = Desk.new(""), model = Model {}
 
   // It's tall enough that no list scrolls.
-  desk.session.resize((80, 12 + capture.size + steps.count(step => step is :arrive(_))))
+  desk.session.resize((80, 14 + capture.size + steps.count(step => step is :arrive(_))))
   for arrival in capture { desk.receive(model.arrive(arrival)) }
   expect_same(desk.render(), model)
   for step in steps {

@@ -8,6 +8,7 @@ import ./jump
 import ./listing { Listing }
 import ./name_label
 import ./network { Network }
+import ./notes { Notes }
 import ./words
 
 const open_style = Style { color: :red, bold: true }
@@ -54,6 +55,8 @@ pub fn show(edit app: App) {
     port_keys(edit app)
   }
 
+  if app.notes is some(notes) { note_rows(notes) }
+
   // This row has no caption or border, so that a name as wide as the screen is still whole.
   if is_name_cut and app.selection is some(selection) { name_label.show(selection.port_name) }
 
@@ -62,6 +65,7 @@ pub fn show(edit app: App) {
   ui.key_help()
   if app.is_confirming_removal { removal_dialog(edit app) }
   jump_dialog(edit app)
+  explain_dialog(edit app)
 }
 
 fn port_keys(edit app: App) {
@@ -77,6 +81,7 @@ fn port_keys(edit app: App) {
 
 fn episode_keys(edit app: App) {
   if ui.is_pressed(:char('a'), help: "ack") { app.mark_episode(:acknowledge) }
+  if ui.is_pressed(:char('e'), help: "explain") { app.start_draft() }
   if ui.is_pressed(:char('u'), help: "reopen") { app.mark_episode(:take_back) }
 }
 
@@ -206,11 +211,18 @@ fn frame_cell(port: History, listing: Listing, row: Size, column: Size) {
 }
 
 fn state_label(episode: Episode) {
+  star = if episode.has_note { "*" } else { "" }
   if episode.is_acknowledged {
-    ui.label("ack", style: acknowledged_style)
+    ui.label("ack{star}", style: acknowledged_style)
   } else {
-    ui.label("open", style: open_style)
+    ui.label("open{star}", style: open_style)
   }
+}
+
+fn note_rows(notes: Notes) {
+  listed = notes.list()
+  if listed.is_empty() { return }
+  ui.column(height: :at_most(3), () => ui.text("Note: {listed.join("; ")}"))
 }
 
 fn feed_warnings(feed: Feed) {
@@ -252,4 +264,13 @@ fn jump_dialog(edit app: App) {
   }
 
   app.search = none
+}
+
+fn explain_dialog(edit app: App) {
+  if app.draft is none { return }
+  ui.dialog("explain", "Explain", () => {
+    edit draft = app.draft else return
+    if ui.text_input("note", edit draft.typed) { app.finish_draft() }
+    if ui.is_pressed(:escape, help: "cancel") { app.draft = none }
+  })
 }

@@ -149,10 +149,105 @@ test "u takes back the selected episode's acknowledgement, from either list" {
   expect desk.shows("ack   1970-01-01 00:00:00.000") and desk.shows("open  1970-01-01 00:00:02.001")
 }
 
-test "u does nothing in the list of ports" {
+test "e and u do nothing in the list of ports" {
   var desk = Desk.new(sample)
-  desk.press("\ra{left}u")
-  expect desk.shows("3 open  1 acknowledged")
+  desk.press("\ra{left}ue")
+  expect desk.shows("3 open  1 acknowledged") and not desk.shows("Explain")
+}
+
+test "the key help has e and u wherever it has a" {
+  var desk = Desk.new(sample)
+  desk.press(each("\r", "\r\r"))
+  expect desk.shows("a ack  e explain  u reopen") and desk.shows("q quit")
+}
+
+// Returns the rows between the lists and the key help.
+fn rows_under_lists(edit desk: Desk) -> List<Text> {
+  under = desk.render().text().split_text("╯\n").last() else panic("the screen is empty")
+  rows = under.lines().map(row => Text(row.trim_end()))
+  copy rows[..rows.find_where(row => row.contains("a ack")) else panic("it has no key help")]
+}
+
+test "frames that come while a note is typed get neither it nor the acknowledgement" {
+  var desk = Desk.new("0 eth0 crc\n2000 eth0 crc")
+  desk.press("\recable\r{down}eoptic")
+  desk.receive("1000 eth0 crc")
+  expect desk.shows("3 frames") and desk.shows("│ optic ")
+  desk.press("\r")
+  for (keys, state, rows) in [
+    ("", "open*", 1),
+    ("a", "ack*", 1),
+    ("eoops{escape}", "ack*", 1),
+    ("u", "open*", 1),
+    ("e\r", "ack", 0),
+  ] {
+    desk.press(keys)
+    expect desk.selected() == "{state} 1970-01-01 00:00:00.000 2.000s 3"
+    expect rows_under_lists(edit desk) == List.filled(rows, Text("Note: cable; optic"))
+  }
+}
+
+test "a note doesn't reach an episode that's joined to its own while it's typed" {
+  var desk = Desk.new("0 eth0 crc\n2000 eth0 crc\n2000 eth0 crc")
+  (keys, noted): (Str, List<Bool>) =
+    each(("", [true, false, false, false]), (down, [false, true, true, false]))
+  desk.press("\r{keys}eoptic")
+  desk.receive("1000 eth0 crc")
+  desk.press("\r")
+  port = desk.app.network.ports["eth0"]
+  expect port.marks.map(mark => mark.note is not none) == noted
+  expect port.marks.map(mark => mark.is_acknowledged) == noted
+}
+
+test "every printable key types in the box, and Backspace erases" {
+  var desk = Desk.new(sample)
+  typed = "{List.filled_by(94, index => "{Char(u8(index + 33))}").join("")} é港"
+  desk.session.resize((120, 14))
+  desk.press("{each("\r", "\r\r")}e{typed}x\x7f\r")
+  expect rows_under_lists(edit desk) == ["Note: {typed}"] and desk.shows("ack*")
+  expect not desk.session.has_quit() and desk.shows("3 open  1 acknowledged")
+}
+
+test "the box opens empty, and a note loses the spaces at its ends" {
+  var desk = Desk.new(sample)
+  desk.press("\reold\rehalf typed{escape}")
+  (typed, rows): (Str, List<Text>) =
+    each(("  bent  pin ", ["Note: bent  pin"]), ("   ", []), ("\u{3000}\u{a0}", []))
+  desk.press("e{typed}\r")
+  expect rows_under_lists(edit desk) == rows and desk.shows("ack*") == not rows.is_empty()
+}
+
+test "notes are listed once each, in the order of the frames and not of their arrival" {
+  var desk = Desk.new("4000 e crc\n2000 e crc\n6000 e crc\n0 e crc")
+  desk.press("\reoptic\r{down}ecable\r{down}eoptic\r{down}ebend\r{each("", "\r")}")
+  desk.receive("5000 e crc")
+  expect rows_under_lists(edit desk) == ["Note: optic; bend"]
+  desk.receive("1000 e crc\n3000 e crc")
+  expect rows_under_lists(edit desk) == ["Note: optic; cable; bend"]
+}
+
+test "a note gets up to three rows, and ends in an ellipsis if it's cut" {
+  var desk = Desk.new(sample)
+  (note, count, is_cut) = each(
+    ("word ".repeat(20), 2, false),
+    ("word ".repeat(47), 3, false),
+    ("word ".repeat(48), 3, true),
+    ("x".repeat(300), 3, true),
+    ("港".repeat(150), 3, true),
+  )
+
+  desk.press("{each("\r", "\r\r")}e\x1b[200~{note}\x1b[201~\r")
+  rows = rows_under_lists(edit desk)
+  expect rows.size == count
+    and rows[0].starts_with("Note:")
+    and rows[count - 1].ends_with("…") == is_cut
+}
+
+test "the box and a long note leave a long name in sight" {
+  var desk = Desk.new("0 {eleven} crc\nnoon")
+  desk.session.resize(each((80, 24), (80, 14), (80, 8)))
+  desk.press("\re{"word ".repeat(50)}\re")
+  expect desk.shows("Explain") and desk.shows(eleven) and desk.shows("Skipped 1")
 }
 
 test "a does nothing in the list of ports" {
