@@ -4,7 +4,8 @@ import time
 // Milliseconds since 1970 in UTC, within the years 0 to 9999 that RFC 3339 can write.
 pub type Millis = Int where -62_167_219_200_000 <= it <= 253_402_300_799_999
 
-pub data Frame { at: Millis, kind: Text, detail: Text = "" }
+// Its kind and detail needn't be UTF-8. Replacing their bad bytes could mix up two frames.
+pub data Frame { at: Millis, kind: List<u8>, detail: List<u8> = [] }
 
 pub data Report { port_name: Text, frame: Frame }
 
@@ -49,9 +50,9 @@ pub fn parse(line: [u8]) -> Report? {
   if kind.is_empty() { fail Problem.too_short }
   at = parse_time(stamp) else fail Problem.bad_time
 
-  // Replacing a name's bad bytes could mix up two ports, but the rest is only shown.
+  // Replacing a name's bad bytes could mix up two ports.
   port_name = name.utf8() else fail Problem.bad_port
-  Report { port_name, frame: Frame { at, kind: kind.utf8_lossy(), detail: detail.utf8_lossy() } }
+  Report { port_name, frame: Frame { at, kind, detail } }
 }
 
 // Returns the first word, and what follows the blanks after it.

@@ -32,7 +32,7 @@ test "carriage returns are only allowed around a line" {
 }
 
 test "bad bytes in a detail don't lose the frame" {
-  expect parse(concat(["1 eth0 crc a", [0xff]]))?.frame.detail == "a\u{fffd}"
+  expect parse(concat(["1 eth0 crc a", [0xff]]))?.frame.detail == concat(["a", [0xff]])
 }
 
 test "whatever follows a good time is read or refused" (at: Millis, rest: List<u8>) {

@@ -32,7 +32,7 @@ pub fn Listing.catch_up(edit self, port: History, position: Size) {
   first_moved = @frames.partition_point(id => order(port, id) < earliest)
   @frames.extend(gained)
   @frames[first_moved..].sort_by(id => order(port, id))
-  for id in gained { @kind_counts.increment(port.frames.at(id).kind) }
+  for id in gained { @kind_counts.increment(port.frames.at(id).kind.utf8_lossy()) }
 }
 
 pub fn Listing.selected_row(self, port: History) -> Size {

@@ -8,7 +8,12 @@ test "a listing that keeps up has its episode's frames, by time and then by arri
   var listing = Listing.new(port, 0), arrived = copy port.frames.values
   for batch in batches {
     for at in batch {
-      added = Frame { at, kind: if at % 2 == 0 { "crc" } else { "runt" }, detail: "{arrived.size}" }
+      added = Frame {
+        at,
+        kind: if at % 2 == 0 { "crc" } else { "runt" },
+        detail: "{arrived.size}".bytes,
+      }
+
       port.add(added)
       arrived.push(added)
     }

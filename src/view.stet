@@ -175,7 +175,10 @@ fn frame_list(edit app: App) -> Bool {
     // The table cuts a long detail short.
     ui.separator()
     selected = port.frames.at(listing.frames[was])
-    ui.column(height: :at_most(4), () => ui.text("{selected.kind} {selected.detail}"))
+    ui.column(
+      height: :at_most(4),
+      () => ui.text("{selected.kind.utf8_lossy()} {selected.detail.utf8_lossy()}"),
+    )
 
     if chosen != was { app.select_frame(chosen) }
     episode_keys(edit app)
@@ -205,8 +208,8 @@ fn frame_cell(port: History, listing: Listing, row: Size, column: Size) {
       previous = port.frames.at(listing.frames[row - 1])
       ui.label("+{words.length(shown.at - previous.at)}", align: :right)
     }
-    2 => ui.label(shown.kind)
-    else => ui.label(shown.detail)
+    2 => ui.label(shown.kind.utf8_lossy())
+    else => ui.label(shown.detail.utf8_lossy())
   }
 }
 

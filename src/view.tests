@@ -297,6 +297,14 @@ test "the selected frame's full text is under the list" {
   expect desk.shows("runt {padding} beta") and not desk.shows("alpha")
 }
 
+test "bytes that aren't UTF-8 are shown as replacement characters" {
+  var desk = Desk.new("")
+  desk.app.receive([:line(concat(["1 eth0 k", [0xfe], " a", [0xff]]))])
+  desk.press("\r\r")
+  expect desk.selected() == "1970-01-01 00:00:00.001 k\u{fffd} a\u{fffd}"
+  expect desk.shows("1 frame in 0ms: 1 k\u{fffd}") and desk.shows("│k\u{fffd} a\u{fffd}")
+}
+
 test "a capture can't send control characters to the terminal" {
   var desk = Desk.new("1 e\x1b[2J k\x07 d\x1b]0;title")
   desk.press(each("", "\r\r"))
