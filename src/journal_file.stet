@@ -1,0 +1,125 @@
+// The journal's file: a list of records that only grows, and that one console has to itself.
+//
+// It has a title line, and then a line for each record: SIZE CHECKSUM BASE64. Each checksum covers
+// the earlier records too. A line's LF isn't written until the rest of it is on the disk, so a
+// crash can only spoil what follows the last LF, and anything wrong before that is damage.
+import codec
+import crc
+import io
+
+const title = "episodes journal 1"
+const size_digits = 16
+const checksum_digits = 8
+const prefix_size = size_digits + 1 + checksum_digits + 1
+
+pub type Refusal = in_use | not_a_journal | damaged(line_number: Size)
+
+pub Refusal is Shown {
+  fn text(self) -> LogLine {
+    match self {
+      :in_use => "another console is using it"
+      :not_a_journal => "it isn't a journal"
+      :damaged(line_number) => "line {line_number} is damaged"
+    }
+  }
+}
+
+pub type JournalFile {
+  // This holds the lock for as long as the console runs.
+  log: io.Appender,
+  // Where the last finished line ends.
+  end: Size = 0,
+  checksum: u32 = 0,
+  may_have_unfinished_line: Bool = true,
+}
+
+// Passes each record to `replay`, which returns false if it can't read one. A missing or empty file
+// becomes a new journal, and a file that's refused is left as it was.
+pub fn open(path: Path, replay: fn([u8]) -> Bool) -> JournalFile {
+  log = io.open_appender(path, wait: 0s) catch io.Error { reason: :busy, .. } {
+    fail Refusal.in_use
+  }
+
+  var file = JournalFile { log }
+  if file.has_title() {
+    file.read_records(replay)
+
+    // The last console may have been killed before its last sync.
+    file.log.sync()
+  } else {
+    file.add_line(title.bytes)
+  }
+
+  file
+}
+
+// Returns false if the file is empty, or a crash cut its title short.
+fn JournalFile.has_title(self) -> Bool {
+  expected = concat([title, "\n"])
+  found = @log.file.read_exact(0, min(@log.size, expected.size)) else fail @log.file.error(:changed)
+  if found == expected { return true }
+  if @log.size > expected.size { fail Refusal.not_a_journal }
+  for at, byte in found {
+    if byte != expected[at] and byte != 0 { fail Refusal.not_a_journal }
+  }
+
+  false
+}
+
+fn JournalFile.read_records(edit self, replay: fn([u8]) -> Bool) {
+  @end = title.size + 1
+  var reader = @log.file.reader(at: @end), line_number = 1
+  while reader.read_until('\n') is some(line) {
+    line_number += 1
+    if @end + line.size == @log.size {
+      if not could_be_unfinished(line) { fail Refusal.damaged(line_number) }
+      return
+    }
+
+    body = line.slice(prefix_size, line.size) else fail Refusal.damaged(line_number)
+    @checksum = crc.crc32c(@checksum, body)
+    if not line.starts_with(prefix(body.size, @checksum)) { fail Refusal.damaged(line_number) }
+    record = codec.from_base64(body) else fail Refusal.damaged(line_number)
+    if not replay(record) { fail Refusal.damaged(line_number) }
+    @end += line.size + 1
+  }
+}
+
+fn prefix(size: Size, checksum: u32) -> Text {
+  "{size.hex(size_digits)} {Int(checksum).hex(checksum_digits)} "
+}
+
+// A crash leaves the start of one line, and a power cut may leave zeros for any of it, or for its
+// LF.
+fn could_be_unfinished(line: [u8]) -> Bool {
+  digits = line.first_items(size_digits)
+  if not digits.all(byte => byte == 0 or byte.to_digit(16) is not none) { return false }
+  if digits.size < size_digits or digits.has(0) { return true }
+  size = digits.parse_digits(16) else return false
+  body = line.strip_suffix([0]) else line
+  body.size - prefix_size <= size
+}
+
+// Returns once the record is on the disk. If it fails, the record doesn't count.
+pub fn JournalFile.add(edit self, record: [u8]) {
+  body = codec.base64(record)
+  checksum = crc.crc32c(@checksum, body.bytes)
+  @add_line(concat([prefix(body.size, checksum), body]))
+  @checksum = checksum
+}
+
+fn JournalFile.add_line(edit self, line: [u8]) {
+  if @may_have_unfinished_line {
+    // Without this sync, a power cut could mix that line with the new one.
+    @log.cut_to(@end)
+    @log.sync()
+  }
+
+  @may_have_unfinished_line = true
+  @log.add(line)
+  @log.sync()
+  @log.add("\n")
+  @log.sync()
+  @end = @log.size
+  @may_have_unfinished_line = false
+}
