@@ -4,8 +4,14 @@ import time
 // Milliseconds since 1970 in UTC, within the years 0 to 9999 that RFC 3339 can write.
 pub type Millis = Int where -62_167_219_200_000 <= it <= 253_402_300_799_999
 
-// Its kind and detail needn't be UTF-8. Replacing their bad bytes could mix up two frames.
-pub data Frame { at: Millis, kind: List<u8>, detail: List<u8> = [] }
+pub data Frame {
+  at: Millis,
+  // These needn't be UTF-8. Replacing their bad bytes could mix up two frames.
+  kind: List<u8>,
+  detail: List<u8> = [],
+  // How many identical frames of its port were read before it. Only a journal counts them.
+  occurrence: Int = 0,
+}
 
 pub data Report { port_name: Text, frame: Frame }
 
