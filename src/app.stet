@@ -6,9 +6,10 @@ import ./frame { Frame, Millis }
 import ./history { History, QuietGap }
 import ./jump { Search }
 import ./listing { Listing }
-import ./mark { Change }
+import ./mark { Change, Mark }
 import ./network {
-  Network, adds_to_port, gains_one_more, keeps_other_ports, only_gains, total_frames,
+  Network, adds_to_port, gains_no_marks, gains_one_more, keeps_other_ports, only_gains,
+  total_frames,
 }
 import ./notes { Notes }
 
@@ -56,19 +57,19 @@ pub fn App.receive(edit self, batch: [News]) {
   claim counted(@feed, @network)
     == counted(old @feed, old @network) + batch.count(news => must_count(news))
 
-  claim only_gains(old @network, @network)
+  claim only_gains(old @network, @network) and gains_no_marks(old @network, @network)
 
   for done, news in batch {
-    invariant only_gains(old @network, @network)
+    invariant only_gains(old @network, @network) and gains_no_marks(old @network, @network)
     invariant counted(@feed, @network)
       == counted(old @feed, old @network) + batch[..done].count(one => must_count(one))
     invariant if @selection is some(selection) { is_at_a_frame(@network, selection) }
 
     spec before = @network
     take_in(edit @feed, edit @network, news)
-    prove only_gains(old @network, @network) by {
+    prove only_gains(old @network, @network) and gains_no_marks(old @network, @network) by {
       if news is :line(line) and frame.parse(line) returns some(report) {
-        gains_one_more(old @network, before, @network, report.port_name, report.frame)
+        gains_one_more(old @network, before, @network, report.port_name, report.frame, Mark {})
       }
     }
   }
@@ -89,7 +90,7 @@ fn take_in(edit feed: Feed, edit network: Network, news: News) {
 
   // A good line adds its frame to the port that it names, and nothing else changes a port.
   claim if news is :line(line) and frame.parse(line) returns some(report) {
-    adds_to_port(old network, network, report.port_name, report.frame)
+    adds_to_port(old network, network, report.port_name, report.frame, Mark {})
   } else {
     identical(network, old network)
   }

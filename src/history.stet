@@ -94,11 +94,11 @@ pub spec fn is_near(episode: Episode, at: Int, gap: Int) -> Bool {
 }
 
 // All that adding a frame may do.
-pub spec fn adds_only(was: History, now: History, added: Frame) -> Bool {
+pub spec fn adds_only(was: History, now: History, added: Frame, mark: Mark) -> Bool {
   now.gap == was.gap
     and now.frames.values == was.frames.values + [added]
-    and now.marks == was.marks + [Mark {}]
-    and reopens_for_new_frames(was, now)
+    and now.marks == was.marks + [mark]
+    and (mark.is_acknowledged or reopens_for_new_frames(was, now))
     and keeps_distant_episodes(was, now, added.at)
 }
 
@@ -109,11 +109,15 @@ pub spec fn only_gains(was: History, now: History) -> Bool {
     and kept <= frames.size
     and frames[..kept] == was.frames.values
     and now.marks[..kept] == was.marks
-    and reopens_for_new_frames(was, now)
     and every id in was.timeline.items {
       is_untouched(was, now, id)
         or any new in kept..frames.size { is_near(was.episodes.at(id), frames[new].at, was.gap) }
     }
+}
+
+// The frames from this one on, in order of arrival, are open and have no note.
+pub spec fn is_unmarked_from(port: History, start: Int) -> Bool {
+  every position in start..port.marks.size { port.marks[position] == Mark {} }
 }
 
 pub spec fn is_all_open(port: History) -> Bool {
@@ -199,11 +203,13 @@ pub proof fn time_finds_episode(port: History, at: Millis) {
   prove port.grouping.owner_of(member) is some(id) and port.timeline.items.has(id)
 }
 
-pub proof fn gains_one_more(start: History, was: History, now: History, added: Frame) {
-  require only_gains(start, was) and adds_only(was, now, added)
+pub proof fn gains_one_more(start: History, was: History, now: History, added: Frame, mark: Mark) {
+  require only_gains(start, was) and adds_only(was, now, added, mark)
   claim only_gains(start, now)
+  claim if reopens_for_new_frames(start, was) and not mark.is_acknowledged {
+    reopens_for_new_frames(start, now)
+  }
 
-  prove reopens_for_new_frames(start, now)
   prove now.frames.values[was.frames.values.size] == added
 }
 
@@ -277,17 +283,18 @@ pub fn History.mark(edit self, position: Size, chosen: [Id<Frame>], change: Chan
   episode.has_note = members.any(member => @marks[@frames.position_of(member)].note is not none)
 }
 
-// Adds a frame, which may be earlier than those that are here. Its episode is then open.
-pub fn History.add(edit self, take frame: Frame) {
-  claim adds_only(old self, self, old frame)
+// Adds a frame, which may be earlier than those that are here. Its episode is then open, unless it
+// comes with a mark from an earlier run.
+pub fn History.add(edit self, take frame: Frame, take mark: Mark = Mark {}) {
+  claim adds_only(old self, self, old frame, old mark)
 
   position = @position_at(frame.at)
   if not @is_reached_from(position, frame.at) {
-    @start_episode(position, frame)
+    @start_episode(position, frame, mark)
   } else if @is_reached_from(position + 1, frame.at) {
-    @join_episodes(position, frame)
+    @join_episodes(position, frame, mark)
   } else {
-    @extend_episode(position, frame)
+    @extend_episode(position, frame, mark)
   }
 }
 
@@ -296,43 +303,52 @@ fn History.is_reached_from(self, position: Size, at: Millis) -> Bool {
   position < @timeline.size and @episode(position).first - at <= @gap
 }
 
-fn History.start_episode(edit self, position: Size, take frame: Frame) {
-  proved require position == @position_at(frame.at) and not @is_reached_from(position, frame.at)
-
-  id = @episodes.add(Episode { first: frame.at, last: frame.at })
-  @timeline.insert(position, id)
-  @grouping.put(id, @frames.add(frame))
-  @marks.push(Mark {})
+fn lone_episode(frame: Frame, mark: Mark) -> Episode {
+  Episode {
+    first: frame.at,
+    last: frame.at,
+    is_acknowledged: mark.is_acknowledged,
+    has_note: mark.note is not none,
+  }
 }
 
-fn History.extend_episode(edit self, position: Size, take frame: Frame) {
+fn Episode.joined_to(self, other: Episode) -> Episode {
+  Episode {
+    first: min(@first, other.first),
+    last: max(@last, other.last),
+    is_acknowledged: @is_acknowledged and other.is_acknowledged,
+    has_note: @has_note or other.has_note,
+  }
+}
+
+fn History.start_episode(edit self, position: Size, take frame: Frame, take mark: Mark) {
+  proved require position == @position_at(frame.at) and not @is_reached_from(position, frame.at)
+
+  if mark.is_acknowledged { @acknowledged_count += 1 }
+  id = @episodes.add(lone_episode(frame, mark))
+  @timeline.insert(position, id)
+  @grouping.put(id, @frames.add(frame))
+  @marks.push(mark)
+}
+
+fn History.extend_episode(edit self, position: Size, take frame: Frame, take mark: Mark) {
   proved require position == @position_at(frame.at) and @is_reached_from(position, frame.at)
   proved require not @is_reached_from(position + 1, frame.at)
 
   id = @timeline.at(position)
   episode = @episodes.at(id)
-  if episode.is_acknowledged { @acknowledged_count -= 1 }
-  @episodes.at(id) = Episode {
-    first: min(episode.first, frame.at),
-    last: max(episode.last, frame.at),
-    has_note: episode.has_note,
-  }
-
+  if episode.is_acknowledged and not mark.is_acknowledged { @acknowledged_count -= 1 }
+  @episodes.at(id) = episode.joined_to(lone_episode(frame, mark))
   @grouping.put(id, @frames.add(frame))
-  @marks.push(Mark {})
+  @marks.push(mark)
 }
 
 // Makes one episode of those at `position` and after it, for a frame that falls between them.
-fn History.join_episodes(edit self, position: Size, take frame: Frame) {
+fn History.join_episodes(edit self, position: Size, take frame: Frame, take mark: Mark) {
   proved require position == @position_at(frame.at) and @is_reached_from(position + 1, frame.at)
 
   (earlier, later) = (@timeline.at(position), @timeline.at(position + 1))
-  joined = Episode {
-    first: @episodes.at(earlier).first,
-    last: @episodes.at(later).last,
-    has_note: @episodes.at(earlier).has_note or @episodes.at(later).has_note,
-  }
-
+  joined = @episodes.at(earlier).joined_to(lone_episode(frame, mark)).joined_to(@episodes.at(later))
   if @episodes.at(earlier).is_acknowledged { @acknowledged_count -= 1 }
   if @episodes.at(later).is_acknowledged { @acknowledged_count -= 1 }
 
@@ -347,9 +363,10 @@ fn History.join_episodes(edit self, position: Size, take frame: Frame) {
     == counted - Int(was_acknowledged)
   @timeline.remove(if is_earlier_larger { position + 1 } else { position })
 
+  if joined.is_acknowledged { @acknowledged_count += 1 }
   @episodes.at(kept) = joined
   @grouping.put(kept, @frames.add(frame))
-  @marks.push(Mark {})
+  @marks.push(mark)
 }
 
 // Only the claims need `episodes` and `frames`.

@@ -98,6 +98,33 @@ test "a new frame reopens its own episode, and no other" {
   expect history.states() == marks and history.open_count() == 1
 }
 
+test "frames that come with marks give their episodes a state and a star, in any order" (
+  gap: SmallGap,
+  drawn: List<(SmallTime, Mark)>,
+) {
+  var history = History.new(gap)
+  for (at, mark) in drawn { history.add(Frame { at, kind: "crc" }, mark) }
+  for position, times in split_at_gaps(gap, drawn.map(((at, _)) => Millis(at))) {
+    marks = drawn.filter(((at, _)) => times.has(at)).map(((_, mark)) => mark)
+    expect history.episode(position).is_acknowledged == marks.all(mark => mark.is_acknowledged)
+    expect history.episode(position).has_note == marks.any(mark => mark.note is not none)
+  }
+
+  expect history.acknowledged_count == history.states().count(state => state)
+}
+
+test "a frame that joins two episodes leaves them acknowledged only if all three were" {
+  var history = History.new(10)
+  states = [each(false, true), each(false, true), each(false, true)]
+  for index, at in [0, 20, 10] {
+    history.add(Frame { at, kind: "crc" }, Mark { is_acknowledged: states[index] })
+  }
+
+  is_acknowledged = not states.has(false)
+  expect history.states() == [is_acknowledged]
+    and history.acknowledged_count == Int(is_acknowledged)
+}
+
 type Order = oldest_first | newest_first | shuffled | one_capture_after_another
 
 fn many_times(count: Size, order: Order, step: Int) -> List<Millis> {

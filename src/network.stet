@@ -2,7 +2,7 @@
 import idmap { Id }
 import ./frame { Frame }
 import ./history { History, QuietGap }
-import ./mark { Change }
+import ./mark { Change, Mark }
 
 pub type Network {
   pub readonly gap: QuietGap,
@@ -29,22 +29,33 @@ pub spec fn keeps_other_ports(was: Network, now: Network, name: Str) -> Bool {
 }
 
 // The frame goes to its own port, which keeps its frames, and the marks of its other episodes.
-pub spec fn adds_to_port(was: Network, now: Network, name: Str, added: Frame) -> Bool {
+pub spec fn adds_to_port(was: Network, now: Network, name: Str, added: Frame, mark: Mark) -> Bool {
   keeps_other_ports(was, now, name)
     and now.ports.get(name) is some(port)
     and match was.ports.get(name) {
-      some(before) => history.adds_only(before, port, added)
-      none => port.frames.values == [added] and port.acknowledged_count == 0
+      some(before) => history.adds_only(before, port, added, mark)
+      none => port.frames.values == [added] and port.marks == [mark]
     }
 }
 
-// Ports only gain frames, and no mark is made, or lost without a new frame nearby.
+// Ports only gain frames, the others keep their marks, and an episode only changes if one is near.
 pub spec fn only_gains(was: Network, now: Network) -> Bool {
   now.gap == was.gap and every name: Text {
     match (was.ports.get(name), now.ports.get(name)) {
       (some(before), some(port)) => history.only_gains(before, port)
-      (none, some(port)) => history.is_all_open(port)
-      (before, none) => before is none
+      (before, _) => before is none
+    }
+  }
+}
+
+// No frame that was gained is acknowledged or has a note, so every episode that gained one is open.
+pub spec fn gains_no_marks(was: Network, now: Network) -> Bool {
+  every name: Text {
+    match (was.ports.get(name), now.ports.get(name)) {
+      (some(before), some(port)) => history.is_unmarked_from(port, before.marks.size)
+        and history.reopens_for_new_frames(before, port)
+      (none, some(port)) => history.is_unmarked_from(port, 0) and history.is_all_open(port)
+      (_, none) => true
     }
   }
 }
@@ -53,19 +64,27 @@ pub spec fn total_frames(network: Network) -> Int {
   network.ports.values().sum(port => port.frames.values.size)
 }
 
-pub proof fn gains_one_more(start: Network, was: Network, now: Network, name: Str, added: Frame) {
-  require only_gains(start, was) and adds_to_port(was, now, name, added)
+pub proof fn gains_one_more(
+  start: Network,
+  was: Network,
+  now: Network,
+  name: Str,
+  added: Frame,
+  mark: Mark,
+) {
+  require only_gains(start, was) and adds_to_port(was, now, name, added, mark)
   claim only_gains(start, now)
+  claim if gains_no_marks(start, was) and mark == Mark {} { gains_no_marks(start, now) }
 
   if start.ports.get(name) is some(first) {
-    history.gains_one_more(first, was.ports[name], now.ports[name], added)
+    history.gains_one_more(first, was.ports[name], now.ports[name], added, mark)
   }
 }
 
 pub fn Network.new(gap: QuietGap) -> Network { Network { gap } }
 
-pub fn Network.add(edit self, name: Str, take frame: Frame) {
-  claim adds_to_port(old self, self, name, old frame)
+pub fn Network.add(edit self, name: Str, take frame: Frame, take mark: Mark = Mark {}) {
+  claim adds_to_port(old self, self, name, old frame, old mark)
   claim total_frames(self) == total_frames(old self) + 1
 
   if not @ports.has(name) {
@@ -73,7 +92,7 @@ pub fn Network.add(edit self, name: Str, take frame: Frame) {
     @ports[name] = History.new(@gap)
   }
 
-  @ports[name].add(frame)
+  @ports[name].add(frame, mark)
 }
 
 // Changes the marks of some of the frames of the episode at this position in the port's timeline.
