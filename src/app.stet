@@ -2,14 +2,15 @@
 import idmap { Id }
 import unicode
 import ./feed { Feed, News, must_count }
-import ./frame { Frame, Millis }
+import ./frame { Frame, Millis, Report }
 import ./history { History, QuietGap }
+import ./journal { Journal }
 import ./jump { Search }
+import ./ledger { Entry }
 import ./listing { Listing }
 import ./mark { Change, Mark }
 import ./network {
-  Network, adds_to_port, gains_no_marks, gains_one_more, keeps_other_ports, only_gains,
-  total_frames,
+  Network, adds_to_port, gains_no_marks, keeps_other_ports, only_gains, total_frames,
 }
 import ./notes { Notes }
 
@@ -23,6 +24,7 @@ pub data Draft { frames: List<Id<Frame>>, typed: Text = "" }
 pub type App {
   pub readonly network: Network,
   pub readonly feed: Feed = Feed.new(),
+  pub readonly journal: Journal? = none,
   pub readonly selection: Selection? = none,
   // The selected episode's frames, while it's opened.
   pub readonly listing: Listing? = none,
@@ -43,35 +45,35 @@ spec fn is_at_a_frame(network: Network, selection: Selection) -> Bool {
     and history.has_frame_at(port.frames.values, selection.at)
 }
 
-pub fn App.new(gap: QuietGap) -> App {
+pub fn App.new(gap: QuietGap, take journal: Journal? = none) -> App {
   claim result.network.gap == gap and result.network.ports.is_empty()
 
-  App { network: Network.new(gap) }
+  App { network: Network.new(gap), journal }
 }
 
 pub fn App.receive(edit self, batch: [News]) {
   // Arrivals don't move the selection.
   claim old @selection is none or @selection == old @selection
 
-  // Each line but a blank one or a comment is kept as a frame, or else counted as bad.
-  claim counted(@feed, @network)
-    == counted(old @feed, old @network) + batch.count(news => must_count(news))
+  // Each line but a blank one or a comment is kept as a frame, or counted as bad or as left out.
+  claim counted(@feed, @network, @journal)
+    == counted(old @feed, old @network, old @journal) + batch.count(news => must_count(news))
 
-  claim only_gains(old @network, @network) and gains_no_marks(old @network, @network)
+  claim only_gains(old @network, @network)
+  claim if old @journal is none { @journal is none and gains_no_marks(old @network, @network) }
 
   for done, news in batch {
-    invariant only_gains(old @network, @network) and gains_no_marks(old @network, @network)
-    invariant counted(@feed, @network)
-      == counted(old @feed, old @network) + batch[..done].count(one => must_count(one))
+    invariant only_gains(old @network, @network)
+    invariant if old @journal is none {
+      @journal is none and gains_no_marks(old @network, @network)
+    }
+
+    invariant counted(@feed, @network, @journal)
+      == counted(old @feed, old @network, old @journal)
+        + batch[..done].count(one => must_count(one))
     invariant if @selection is some(selection) { is_at_a_frame(@network, selection) }
 
-    spec before = @network
-    take_in(edit @feed, edit @network, news)
-    prove only_gains(old @network, @network) and gains_no_marks(old @network, @network) by {
-      if news is :line(line) and frame.parse(line) returns some(report) {
-        gains_one_more(old @network, before, @network, report.port_name, report.frame, Mark {})
-      }
-    }
+    take_in(edit @feed, edit @network, edit @journal, news)
   }
 
   if @selection is none and not @network.names.is_empty() {
@@ -85,20 +87,46 @@ pub fn App.receive(edit self, batch: [News]) {
   if edit @notes is some(notes) { notes.catch_up(port, row) }
 }
 
-fn take_in(edit feed: Feed, edit network: Network, news: News) {
-  claim counted(feed, network) == counted(old feed, old network) + Int(must_count(news))
+fn take_in(edit feed: Feed, edit network: Network, edit journal: Journal?, news: News) {
+  claim counted(feed, network, journal)
+    == counted(old feed, old network, old journal) + Int(must_count(news))
 
   // A good line adds its frame to the port that it names, and nothing else changes a port.
   claim if news is :line(line) and frame.parse(line) returns some(report) {
-    adds_to_port(old network, network, report.port_name, report.frame, Mark {})
+    takes_in(old network, network, old journal, report)
   } else {
     identical(network, old network)
   }
 
-  if feed.receive(news) is some(report) { network.add(report.port_name, report.frame) }
+  var report = feed.receive(news) else return
+  mark = if edit journal is some(saved) {
+    saved.ledger.recognize(edit report) else return
+  } else {
+    Mark {}
+  }
+
+  network.add(report.port_name, report.frame, mark)
 }
 
-spec fn counted(feed: Feed, network: Network) -> Int { total_frames(network) + feed.bad_line_count }
+// A frame comes with the mark that the journal has for it, unless the journal has it as removed.
+spec fn takes_in(was: Network, now: Network, journal: Journal?, report: Report) -> Bool {
+  saved =
+    journal?.ledger else return adds_to_port(was, now, report.port_name, report.frame, Mark {})
+  numbered = ledger.next_of(saved, report)
+  match ledger.fate_in(saved.fates, numbered) {
+    :kept(mark) => adds_to_port(was, now, report.port_name, numbered.frame, mark)
+    :removed => identical(now, was)
+  }
+}
+
+spec fn counted(feed: Feed, network: Network, journal: Journal?) -> Int {
+  total_frames(network) + feed.bad_line_count + (journal?.ledger.left_out_count else 0)
+}
+
+// The action wasn't taken, and the screen has a reason to give.
+spec fn is_refused(was: App, now: App) -> Bool {
+  only_looks(was, now) and now.journal?.failure is not none
+}
 
 // Returns the selected port's history.
 pub fn App.port(self) -> read History? { @network.ports[(try @selection).port_name] }
@@ -157,8 +185,13 @@ pub fn App.mark_episode(edit self, change: Change) {
   claim if @selection is some(selection) {
     name = selection.port_name
     was = (old @network).ports[name]
-    history.marks_only(was, @network.ports[name], was.members((old self).episode_row()), change)
-      and keeps_other_ports(old @network, @network, name)
+    is_refused(old self, self)
+      or (history.marks_only(
+        was,
+        @network.ports[name],
+        was.members((old self).episode_row()),
+        change,
+      ) and keeps_other_ports(old @network, @network, name))
   }
 
   @mark(@episode_frames(), change)
@@ -172,7 +205,17 @@ fn App.episode_frames(self) -> List<Id<Frame>> {
 // Changes the marks of some of the selected episode's frames.
 fn App.mark(edit self, chosen: [Id<Frame>], change: Change) {
   selection = @selection else return
-  @network.mark(selection.port_name, @episode_row(), chosen, change)
+  port = @network.ports[selection.port_name]
+  changed = chosen.filter(id => port.mark_of(id).after(change) != port.mark_of(id))
+  if changed.is_empty() { return }
+  if edit @journal is some(journal) {
+    frames = changed.map(id => copy port.frames.at(id))
+    if not journal.save(Entry { port_name: selection.port_name, frames, action: :mark(change) }) {
+      return
+    }
+  }
+
+  @network.mark(selection.port_name, @episode_row(), changed, change)
   @notes = @find_notes()
 }
 
@@ -193,21 +236,27 @@ pub fn App.finish_draft(edit self) {
 
 // Removes the selected port, and selects its neighbor.
 pub fn App.remove_port(edit self) {
-  claim if old @selection is some(selection) {
+  claim if old @selection is some(selection) and not is_refused(old self, self) {
     not @network.ports.has(selection.port_name)
       and keeps_other_ports(old @network, @network, selection.port_name)
   }
 
   // That's the next port, or the one before if there's no next.
-  claim if old @selection is not none {
+  claim if old @selection is not none and not is_refused(old self, self) {
     (names, row) = ((old @network).names, (old self).port_row())
     @selection?.port_name == (names.get(row + 1) else names.get(row - 1))
   }
 
+  port_name = @selection?.port_name else return
+  if edit @journal is some(journal) {
+    frames = @network.ports[port_name].frames.values
+    if not journal.save(Entry { port_name, frames, action: :remove }) { return }
+  }
+
   row = @port_row()
   @close_episode()
-  selection = @selection.take() else return
-  @network.remove(selection.port_name)
+  @selection = none
+  @network.remove(port_name)
   if not @network.names.is_empty() {
     @selection = first_choice(@network, min(row, @network.names.size - 1))
   }

@@ -3,6 +3,7 @@ import extra/term_ui as ui
 import extra/tui
 import ./app { App }
 import ./feed { News }
+import ./journal { Journal }
 import ./view
 
 pub const up = "\x1b[A"
@@ -15,8 +16,8 @@ pub const escape = "\x1b"
 
 pub data Desk { app: App, session: ui.Session }
 
-pub fn Desk.new(capture: Str) -> Desk {
-  var desk = Desk { app: App.new(1000), session: ui.Session.new((80, 14)) }
+pub fn Desk.new(capture: Str, take journal: Journal? = none) -> Desk {
+  var desk = Desk { app: App.new(1000, journal), session: ui.Session.new((80, 14)) }
   desk.receive(capture)
   desk
 }

@@ -56,7 +56,7 @@ pub fn Ledger.replay(edit self, entry: Entry) {
 // Numbers a frame that has just been read, and returns its mark, or none if it's left out.
 pub fn Ledger.recognize(edit self, edit report: Report) -> Mark? {
   // The first that's read is number 0, the next identical one is number 1, and so on.
-  claim report == numbered(old report, (old @read_counts).get(old report) else 0)
+  claim report == next_of(old self, old report)
   claim every other: Report {
     (@read_counts.get(other) else 0)
       == ((old @read_counts).get(other) else 0) + Int(other == old report)
@@ -82,6 +82,8 @@ pub fn Ledger.recognize(edit self, edit report: Report) -> Mark? {
   }
 }
 
-spec fn numbered(report: Report, occurrence: Int) -> Report {
+// The frame, with the number that it would get if it were read now.
+pub spec fn next_of(ledger: Ledger, report: Report) -> Report {
+  occurrence = ledger.read_counts.get(report) else 0
   Report { ..report, frame: Frame { ..report.frame, occurrence } }
 }

@@ -4,6 +4,7 @@ import extra/tui { Style }
 import ./app { App }
 import ./feed { Feed }
 import ./history { Episode, History }
+import ./journal { Journal }
 import ./jump
 import ./listing { Listing }
 import ./name_label
@@ -60,6 +61,7 @@ pub fn show(edit app: App) {
   // This row has no caption or border, so that a name as wide as the screen is still whole.
   if is_name_cut and app.selection is some(selection) { name_label.show(selection.port_name) }
 
+  if app.journal is some(journal) { journal_warnings(journal) }
   feed_warnings(app.feed)
   if ui.is_pressed(:char('q'), help: "quit") { ui.quit() }
   ui.key_help()
@@ -226,6 +228,14 @@ fn note_rows(notes: Notes) {
   listed = notes.list()
   if listed.is_empty() { return }
   ui.column(height: :at_most(3), () => ui.text("Note: {listed.join("; ")}"))
+}
+
+fn journal_warnings(journal: Journal) {
+  if journal.failure is some(e) { ui.label("Not saved: {e.reason}", style: warning_style) }
+  if journal.ledger.left_out_count > 0 {
+    count = journal.ledger.left_out_count.with_noun("removed frame", "removed frames")
+    ui.label("Left out {count}.", style: warning_style)
+  }
 }
 
 fn feed_warnings(feed: Feed) {

@@ -1,0 +1,31 @@
+// The technician's work, kept from one run to the next.
+import bytes
+import io
+import ./journal_file { JournalFile }
+import ./ledger { Entry, Ledger }
+
+pub type Journal {
+  file: JournalFile,
+  pub ledger: Ledger,
+  // Why the latest save failed, if it did.
+  pub readonly failure: io.Error? = none,
+}
+
+pub fn open(path: Path) -> Journal {
+  var saved = Ledger.new()
+  file = journal_file.open(path, record => {
+    saved.replay(bytes.try_decode<Entry>(record) else return false)
+    true
+  })
+
+  Journal { file, ledger: saved }
+}
+
+// Returns true once the entry is on the disk. Otherwise its action mustn't be taken.
+pub fn Journal.save(edit self, entry: Entry) -> Bool {
+  claim result == (@failure is none)
+
+  @failure = none
+  @file.add(bytes.encode(entry)) catch e { @failure = e }
+  @failure is none
+}
