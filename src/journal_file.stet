@@ -12,12 +12,13 @@ const size_digits = 16
 const checksum_digits = 8
 const prefix_size = size_digits + 1 + checksum_digits + 1
 
-pub type Refusal = in_use | not_a_journal | damaged(line_number: Size)
+pub type Refusal = in_use | is_capture | not_a_journal | damaged(line_number: Size)
 
 pub Refusal is Shown {
   fn text(self) -> LogLine {
     match self {
       :in_use => "another console is using it"
+      :is_capture => "it's the capture"
       :not_a_journal => "it isn't a journal"
       :damaged(line_number) => "line {line_number} is damaged"
     }

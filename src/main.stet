@@ -1,4 +1,4 @@
-// episodes [--gap MS] [FILE]
+// episodes [--gap MS] [--journal JOURNAL] [FILE]
 //
 // Reads error frames in one task, and shows them on the terminal in another, until the user quits.
 import cli
@@ -12,15 +12,20 @@ import ./app { App }
 import ./console { Inbox, inbox }
 import ./feed { News }
 import ./history { QuietGap }
+import ./journal { Journal }
+import ./journal_file { Refusal }
 
 // Shows each port's line errors as episodes. It reads FILE, or else a live feed on standard input.
 // Each line is a frame: TIME PORT KIND [DETAIL].
 data Options {
   file: cli.FileOrDash?,
   gap: QuietGap = 5000,  // start a new episode after a silence of more than MS milliseconds
+  journal: cli.File?,    // keep acknowledgements, notes and removals in JOURNAL, from run to run
 }
 
-Options is cli.Cli { file as "FILE", gap as "-g --gap MS" }
+Options is cli.Cli {
+  file as "FILE", gap as "-g --gap MS", journal as "--journal JOURNAL"
+}
 
 // How long the program has to finish after a signal such as SIGTERM.
 const time_to_stop = 5s
@@ -44,13 +49,20 @@ fn pass_on_lines(edit reader: io.Reader) {
   while reader.read_line() is some(line) and queue.put(inbox, :line(line)) {}
 }
 
+// What the console's task is lent, since a task can't change what it captures.
+type Shift { journal: Journal?, ending: ui.Ending = :interrupted }
+
 // Takes over the terminal, runs the console beside `read`, and then puts the terminal back.
-fn run_on_screen(gap: QuietGap, read: fn() -> io.Error?) -> ui.Ending {
-  var failure: io.Error? = none
+fn run_on_screen(gap: QuietGap, take journal: Journal?, read: fn() -> io.Error?) -> ui.Ending {
+  var shift = Shift { journal }, failure: io.Error? = none
   (ending, received) = terminal.full_screen(time_to_stop, screen => with ScreenIo = screen.io() {
-    (read_failure, view_ending) = tasks.race(() => read(), () => console.run(App.new(gap)))
-    failure = read_failure
-    view_ending
+    failure = tasks.cancel_when_with(
+      edit shift,
+      () => read(),
+      (edit lent) => { lent.ending = console.run(App.new(gap, lent.journal.take())) },
+    )
+
+    shift.ending
   })
 
   // If a signal stopped the program, it exits by that signal once main has returned.
@@ -59,17 +71,28 @@ fn run_on_screen(gap: QuietGap, read: fn() -> io.Error?) -> ui.Ending {
   ending
 }
 
-fn run(capture: Path?, gap: QuietGap) -> ui.Ending {
+fn open_journal(journal_path: Path?, capture: Path?) -> Journal? {
+  path = try journal_path
+
+  // An empty capture would pass for a new journal.
+  if io.is_same_file(path, capture else "/dev/stdin") { fail Refusal.is_capture }
+  journal.open(path)
+}
+
+fn run(capture: Path?, gap: QuietGap, journal_path: Path?) -> ui.Ending {
   with Inbox = Queue<News>.new(max_unread_lines) {
     if capture is some(path) {
+      // The capture comes first, so that a new journal can't take the place of a missing one.
       var reader = io.reader(path)
+      journal = open_journal(journal_path, capture)
 
       // Standard input may be redirected even so. The path may name it, so that's opened first.
       if not Terminal.is_terminal(:input) { _ = terminal.take_over_input() }
-      run_on_screen(gap, () => read_input(edit reader))
+      run_on_screen(gap, journal, () => read_input(edit reader))
     } else {
+      journal = open_journal(journal_path, capture)
       piped = terminal.take_over_input()
-      run_on_screen(gap, () => with Stdin = piped {
+      run_on_screen(gap, journal, () => with Stdin = piped {
         var reader = io.stdin()
         read_input(edit reader)
       })
@@ -96,9 +119,10 @@ fn main() -> u8 {
     return cli.report(cli.invalid("episodes", "name a capture FILE, or pipe a feed in"))
   }
 
-  ending = run(capture, options.gap) catch e {
+  ending = run(capture, options.gap, options.journal?.path()) catch e {
     return match e {
       io.Error(problem) => io.report(1, "episodes: {problem}")
+      Refusal(reason) => io.report(1, "episodes: can't use the journal: {reason}")
       else => io.report(1, "episodes: can't use the terminal: {e}")
     }
   }

@@ -1,0 +1,204 @@
+// These tests run the real main again and again, on a simulated machine with a journal.
+import extra/tui
+import server/scenarios {
+  HostProcess, becomes_true, main_host, power_loss, read_file, read_file_bytes, set_disk_fault,
+  start_command, wait, write_file,
+}
+import ./desk { down, squeezed }
+import ./main
+
+const sample: [u8] = embed "../sample.log"
+
+fn screen(console: HostProcess) -> Text {
+  var pane = tui.Pane.new(80, 24, 0)
+  _ = pane.push(console.terminal_output().bytes)
+  pane.frame(0).text()
+}
+
+fn shows(console: HostProcess, text: Str) -> Bool { squeezed(screen(console)).contains(text) }
+
+// Returns the state of each of the selected port's episodes.
+fn states(console: HostProcess) -> Text {
+  rows = screen(console).lines().filter_map(line => line.split_text("││").get(1))
+  rows.filter(row => row.contains("2027-")).map(row => row.cut(' ').0).join(" ")
+}
+
+fn start(arguments: Str, piped_input: [u8]? = none) -> HostProcess {
+  console = start_command(arguments, piped_input: piped_input, has_terminal: true)
+  expect becomes_true(1s, () => shows(console, "ended"))
+  console
+}
+
+fn press(console: HostProcess, keys: Str) {
+  console.type_text(keys)
+  wait(1s)
+}
+
+fn quit(console: HostProcess) {
+  console.type_text("q")
+  expect console.wait_for_exit(1s) == 0
+}
+
+fn kill(console: HostProcess) {
+  console.signal(:kill)
+  expect console.wait_for_exit(1s) is not none
+}
+
+fn with_sample(play: fn()) {
+  scenarios.run(main.main, autostart: false, () => {
+    write_file("sample.log", sample)
+    play()
+  })
+}
+
+fn work_on_sample() {
+  console = start("--journal j sample.log")
+  press(console, "\resquashed patch lead\r")
+  expect shows(console, "4 open 1 acknowledged") and states(console) == "ack* open"
+  expect shows(console, "Note: squashed patch lead")
+  press(console, "{down}a")
+  expect shows(console, "3 open 2 acknowledged")
+  kill(console)
+}
+
+test "work survives a kill and a power cut, and is only applied with the journal" with scenarios {
+  with_sample(() => {
+    work_on_sample()
+    if each(false, true) { power_loss() }
+    again = start("--journal j sample.log")
+    expect shows(again, "3 open 2 acknowledged") and states(again) == "ack* ack"
+    expect shows(again, "Note: squashed patch lead")
+    expect shows(start("sample.log"), "5 open 0 acknowledged")
+    expect read_file_bytes("sample.log") == sample
+  })
+}
+
+test "work stays with its frames when the gap changes" with scenarios {
+  with_sample(() => {
+    work_on_sample()
+    narrow = start("--journal j --gap 1000 sample.log")
+    expect shows(narrow, "3 open 4 acknowledged") and states(narrow) == "ack* ack* ack* ack"
+    quit(narrow)
+
+    wide = start("--journal j --gap 300000 sample.log")
+    expect shows(wide, "3 open 1 acknowledged") and states(wide) == "ack*"
+    expect shows(wide, "4m11s 7 ") and screen(wide).count("squashed patch lead") == 1
+    press(wide, "\ru")
+    quit(wide)
+
+    usual = start("--journal j sample.log")
+    expect shows(usual, "5 open 0 acknowledged") and states(usual) == "open* open"
+  })
+}
+
+test "a frame that's added to the capture reopens its episode" with scenarios {
+  with_sample(() => {
+    work_on_sample()
+    added = each("2027-01-07T10:00:01.000Z Gi1/0/7 crc", "1799316000480 Gi1/0/7 framing")
+    write_file("copy.log", concat([sample, added]))
+    console = start("--journal j copy.log")
+    expect shows(console, "4 open 1 acknowledged") and shows(console, "Note: squashed patch lead")
+    expect shows(console, "open* 2027-01-07 10:00:00.120 6.830s 5 ")
+  })
+}
+
+test "frames are recognized in any order, however their time is written" with scenarios {
+  with_sample(() => {
+    work_on_sample()
+    lines = sample.utf8_lossy().replace("1799316000480", "2027-01-07T10:00:00.480Z")
+    backward = lines.lines().reversed().join("\n")
+    expect shows(start("--journal j", backward.bytes), "3 open 2 acknowledged")
+  })
+}
+
+test "removed frames are left out, and their port comes back with a new one" with scenarios {
+  with_sample(() => {
+    first = start("--journal j sample.log")
+    press(first, "nndy")
+    quit(first)
+
+    second = start("--journal j sample.log")
+    expect shows(second, "4 open 0 acknowledged 2 ports 9 frames")
+    expect shows(second, "Left out 2 removed frames.")
+    quit(second)
+
+    write_file("copy.log", concat([sample, "2027-01-07T10:07:30.100Z Te1/1/1 giant"]))
+    third = start("--journal j copy.log")
+    press(third, "nn")
+    expect shows(third, "5 open 0 acknowledged 3 ports 10 frames")
+    expect shows(third, "Left out 2 removed frames.") and shows(third, "Episodes of Te1/1/1")
+    expect states(third) == "open" and shows(third, "10:07:30.100 0ms 1 ")
+  })
+}
+
+test "removing a port keeps what's saved about its frames that weren't read" with scenarios {
+  with_sample(() => {
+    work_on_sample()
+    write_file("noon.log", "2027-01-07T12:00:00Z Gi1/0/7 crc")
+    noon = start("--journal j noon.log")
+    expect shows(noon, "1 open 0 acknowledged")
+    press(noon, "dy")
+    quit(noon)
+
+    console = start("--journal j sample.log")
+    expect shows(console, "3 open 2 acknowledged 3 ports 11 frames")
+    expect shows(console, "Note: squashed patch lead") and not shows(console, "Left out")
+  })
+}
+
+fn expect_refused(arguments: Str, reason: Str) {
+  console = start_command(arguments, has_terminal: true)
+  expect console.wait_for_exit(1s) == 1
+  expect console.terminal_output().contains(reason) and not console.terminal_output().has('\x1b')
+}
+
+test "a file that can't be the journal is refused before the screen opens" with scenarios {
+  with_sample(() => {
+    damaged = "episodes journal 1\nsomething else\n"
+    for (name, text) in [("empty.log", ""), ("other.log", "0 eth0 crc\n"), ("damaged", damaged)] {
+      write_file(name, text)
+    }
+
+    write_file("folder/inside", "")
+    expect_refused("--journal sample.log sample.log", "it's the capture")
+    expect_refused("--journal ./empty.log empty.log", "it's the capture")
+    expect_refused("--journal missing.log missing.log", "no such file")
+    expect_refused("--journal other.log sample.log", "it isn't a journal")
+    expect_refused("--journal damaged sample.log", "line 2 is damaged")
+    expect_refused("--journal no/such/folder/j sample.log", "no such file")
+    expect_refused("--journal folder sample.log", "folder")
+    set_disk_fault(:full)
+    expect_refused("--journal empty.log sample.log", "full")
+
+    expect read_file_bytes("sample.log") == sample and read_file("missing.log") is none
+    expect read_file("empty.log") == "" and read_file("other.log") == "0 eth0 crc\n"
+    expect read_file("damaged") == damaged
+  })
+}
+
+test "a second console is refused until the first has gone" with scenarios {
+  with_sample(() => {
+    first = start("--journal j sample.log")
+    expect_refused("--journal j sample.log", "another console is using it")
+    press(first, "\ra")
+    expect_refused("--journal j sample.log", "another console is using it")
+    kill(first)
+    expect shows(start("--journal j sample.log"), "4 open 1 acknowledged")
+  })
+}
+
+test "a full disk loses only the action that it stopped" with scenarios {
+  with_sample(() => {
+    first = start("--journal j sample.log")
+    set_disk_fault(each(:full, :error))
+    press(first, "\ra")
+    expect shows(first, "5 open 0 acknowledged") and screen(first).contains("\nNot saved: ")
+    set_disk_fault(:ok)
+    press(first, "{down}a")
+    expect shows(first, "4 open 1 acknowledged") and not shows(first, "Not saved")
+    kill(first)
+
+    second = start("--journal j sample.log")
+    expect shows(second, "4 open 1 acknowledged") and states(second) == "open ack"
+  })
+}
