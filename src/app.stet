@@ -194,6 +194,8 @@ pub fn App.mark_episode(edit self, change: Change) {
       ) and keeps_other_ports(old @network, @network, name))
   }
 
+  // Holding the key down on a long episode shouldn't go through its frames each time.
+  if change is :acknowledge and @port()?.episode(@episode_row()).is_acknowledged == true { return }
   @mark(@episode_frames(), change)
 }
 
@@ -205,18 +207,15 @@ fn App.episode_frames(self) -> List<Id<Frame>> {
 // Changes the marks of some of the selected episode's frames.
 fn App.mark(edit self, chosen: [Id<Frame>], change: Change) {
   selection = @selection else return
-  port = @network.ports[selection.port_name]
-  changed = chosen.filter(id => port.mark_of(id).after(change) != port.mark_of(id))
-  if changed.is_empty() { return }
   if edit @journal is some(journal) {
-    frames = changed.map(id => copy port.frames.at(id))
+    frames = @network.ports[selection.port_name].changed_by(chosen, change)
     if not journal.save(Entry { port_name: selection.port_name, frames, action: :mark(change) }) {
       return
     }
   }
 
-  @network.mark(selection.port_name, @episode_row(), changed, change)
-  @notes = @find_notes()
+  @network.mark(selection.port_name, @episode_row(), chosen, change)
+  if change is :explain(_) { @notes = @find_notes() }
 }
 
 // The episode has to stay selected until the draft is finished or dropped.

@@ -262,6 +262,12 @@ pub fn History.position_at(self, at: Millis) -> Size {
   @timeline.size.partition_point(position => at - @episode(position).last > @gap)
 }
 
+// Returns those of the chosen frames whose marks the change would alter.
+pub fn History.changed_by(self, chosen: [Id<Frame>], change: Change) -> List<Frame> {
+  changed = chosen.filter(id => @mark_of(id).after(change) != @mark_of(id))
+  changed.map(id => copy @frames.at(id))
+}
+
 // Changes the marks of some of the frames of the episode at this position.
 pub fn History.mark(edit self, position: Size, chosen: [Id<Frame>], change: Change) {
   require position < @timeline.size

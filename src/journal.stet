@@ -21,10 +21,12 @@ pub fn open(path: Path) -> Journal {
   Journal { file, ledger: saved }
 }
 
-// Returns true once the entry is on the disk. Otherwise its action mustn't be taken.
+// Returns true once the entry is on the disk, or if it has no frames. Otherwise its action mustn't
+// be taken.
 pub fn Journal.save(edit self, entry: Entry) -> Bool {
-  claim result == (@failure is none)
+  claim result or @failure is not none
 
+  if entry.frames.is_empty() { return true }
   @failure = none
   @file.add(bytes.encode(entry)) catch e { @failure = e }
   @failure is none

@@ -1,5 +1,5 @@
 import system { FakeDisk }
-import ./desk { Desk, down, squeezed }
+import ./desk { Desk, down, squeezed, up }
 
 with Fs, Disk, FileInfo, FileControl = FakeDisk.new()
 
@@ -73,4 +73,12 @@ test "a saved frame that arrives late brings its note, which is listed by the fr
   expect second.shows("Note: cable; optic")
   second.press("\r")
   expect second.shows("Note: cable; mine") and second.shows("ack*")
+}
+
+test "a key that changes no frame doesn't make the journal grow" {
+  var desk = restart()
+  desk.press("\recable\r{down}")
+  before = Fs.files["j"]
+  desk.press("uu{up}aaecable\r")
+  expect Fs.files["j"] == before
 }

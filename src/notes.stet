@@ -13,7 +13,7 @@ pub type Notes {
   places: Map<Text, (Millis, Size)> = Map(),
 }
 
-// Finds the notes of the episode at this position. Make a new one whenever its marks change.
+// Finds the notes of the episode at this position. Make a new one whenever its notes change.
 pub fn Notes.new(port: History, position: Size) -> Notes {
   var notes = Notes { episode: port.timeline.at(position) }
   notes.catch_up(port, position)
