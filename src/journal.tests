@@ -1,5 +1,7 @@
 import system { FakeDisk }
+import ./app { App }
 import ./desk { Desk, down, squeezed, up }
+import ./listing
 
 with Fs, Disk, FileInfo, FileControl = FakeDisk.new()
 
@@ -81,4 +83,160 @@ test "a key that changes no frame doesn't make the journal grow" {
   before = Fs.files["j"]
   desk.press("uu{up}aaecable\r")
   expect Fs.files["j"] == before
+}
+
+// The rest compares many runs with a plain model of README.md's rules. There are few different
+// lines, so that identical frames are common.
+type PortName = a | b
+type SmallTime = Int where 0 <= it <= 5
+type SmallGap = Int where 0 <= it <= 3
+type Word = cable | optic
+
+data Line { port_name: PortName, at: SmallTime, is_runt: Bool }
+
+// The `nth` of the identical lines that a run reads, and what has been done to it in any run.
+data Known {
+  line: Line,
+  nth: Int,
+  is_acknowledged: Bool = false,
+  note: Word? = none,
+  is_removed: Bool = false,
+}
+
+// What the next run reads of the lines that the last one did.
+type Rereading = nothing | everything | backward | later_half
+
+type Step =
+  | arrive(Line)
+  | acknowledge(Choice)
+  | take_back(Choice)
+  | explain(Choice, Word?, meanwhile: Line?)
+  | remove(Choice)
+  | restart(SmallGap, Rereading)
+
+data Choice { port: u8, episode: u8, is_disk_full: Bool }
+
+type Model { gap: Int, known: List<Known> = [], read: List<Line> = [], left_out: Int = 0 }
+
+fn Model.arrive(edit self, line: Line) -> Text {
+  nth = @read.count(other => other == line)
+  @read.push(line)
+  match @known.first_where(one => one.line == line and one.nth == nth) {
+    some(one) => @left_out += Int(one.is_removed)
+    none => @known.push(Known { line, nth })
+  }
+
+  "{line.at} {line.port_name.name} {if line.is_runt { "runt" } else { "crc" }}"
+}
+
+// Returns the positions in `known` of each episode's frames.
+fn Model.episodes(self, name: Str) -> List<List<Int>> {
+  var listed = List<Int>()
+  for index, line in @read {
+    nth = @read[..index].count(other => other == line)
+    found = @known.find_where(one => one.line == line and one.nth == nth) else panic("it was read")
+    if line.port_name.name == name and not @known[found].is_removed { listed.push(found) }
+  }
+
+  listed.sort_by(found => @known[found].line.at)
+  var episodes = List<List<Int>>()
+  for index, found in listed {
+    if index == 0 or @known[found].line.at - @known[listed[index - 1]].line.at > @gap {
+      episodes.push([])
+    }
+
+    episodes[episodes.size - 1].push(found)
+  }
+
+  episodes
+}
+
+fn arrive(edit app: App, edit model: Model, line: Line) {
+  app.receive([:line(model.arrive(line).into_bytes())])
+}
+
+fn act(edit app: App, edit model: Model, choice: Choice, step: Step) {
+  if app.network.names.is_empty() { return }
+  app.select_port(Int(choice.port) % app.network.names.size)
+  episodes = model.episodes(app.network.names[app.port_row()])
+  row = Int(choice.episode) % episodes.size
+  app.select_episode(row)
+  Fs.free_bytes = if choice.is_disk_full { 0 } else { 1_000_000 }
+  match step {
+    :acknowledge(_) => app.mark_episode(:acknowledge)
+    :take_back(_) => app.mark_episode(:take_back)
+    :explain(_, word, meanwhile) => {
+      app.start_draft()
+      if meanwhile is some(line) { arrive(edit app, edit model, line) }
+      if edit app.draft is some(draft) { draft.typed = word?.name else "" }
+      app.finish_draft()
+    }
+    else => app.remove_port()
+  }
+
+  if choice.is_disk_full { return }
+  for found in if step is :remove(_) { episodes.flat_map(all => all) } else { episodes[row] } {
+    edit one = model.known[found]
+    one.is_acknowledged = step is not :take_back(_)
+    one.is_removed = step is :remove(_)
+    if step is :explain(_, word, _) { one.note = word }
+  }
+}
+
+fn expect_same(app: App, model: Model) {
+  names =
+    PortName.all.map(name => Text(name.name)).filter(name => not model.episodes(name).is_empty())
+  expect app.network.names == names and app.journal?.ledger.left_out_count == model.left_out
+  for name in names {
+    (port, episodes) = (app.network.ports[name], model.episodes(name))
+    expect port.timeline.size == episodes.size
+    for row, positions in episodes {
+      frames = positions.map(found => model.known[found])
+      members = port.members(row).sorted_by(id => listing.order(port, id))
+      expect members.map(id => port.mark_of(id).is_acknowledged)
+        == frames.map(one => one.is_acknowledged)
+      expect members.map(id => Text(port.mark_of(id).note?.value else ""))
+        == frames.map(one => Text(one.note?.name else ""))
+      expect port.episode(row).is_acknowledged == frames.all(one => one.is_acknowledged)
+      if app.selection?.port_name == name and app.episode_row() == row {
+        expect app.notes?.list()
+          == Set.of(frames.filter_map(one => one.note.map(word => Text(word.name)))).keys()
+      }
+    }
+  }
+}
+
+type Lines = List<Line> where it.size <= 12
+type Steps = List<Step> where it.size <= 24
+
+test "frames get what was done to them and nothing else, whatever is read and at any gap" (
+  first_capture: Lines,
+  steps: Steps,
+) {
+  set_time_limit(120s)
+  var app = App.new(1, open("j")), model = Model { gap: 1 }
+  for line in first_capture { arrive(edit app, edit model, line) }
+  for step in steps + [Step.restart(0, :everything)] {
+    match step {
+      :arrive(line) => arrive(edit app, edit model, line)
+      :acknowledge(choice) | :take_back(choice) | :explain(choice, _, _) | :remove(choice) => {
+        act(edit app, edit model, choice, step)
+      }
+      :restart(gap, rereading) => {
+        lines: List<Line> = match rereading {
+          :nothing => []
+          :everything => copy model.read
+          :backward => model.read.reversed()
+          :later_half => copy model.read[model.read.size / 2..]
+        }
+
+        _ = take app
+        app = App.new(gap, open("j"))
+        model = Model { gap, known: model.known }
+        for line in lines { arrive(edit app, edit model, line) }
+      }
+    }
+
+    expect_same(app, model)
+  }
 }

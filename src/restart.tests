@@ -202,3 +202,45 @@ test "a full disk loses only the action that it stopped" with scenarios {
     expect shows(second, "4 open 1 acknowledged") and states(second) == "open ack"
   })
 }
+
+// Returns all that the screen says was done.
+fn work_shown(console: HostProcess) -> Text {
+  counts = squeezed(screen(console).lines()[0].cut_text("gap").0)
+  "{counts}: {states(console)}"
+}
+
+test "whatever fails, what was shown as done stays done, and no action is half done"
+    with scenarios {
+  set_time_limit(120s)
+  with_sample(() => {
+    steps: List<(Str, Str)> = [
+      ("\recable\r", "4 open 1 acknowledged 3 ports 11 frames: ack* open"),
+      ("u", "5 open 0 acknowledged 3 ports 11 frames: open* open"),
+      ("dy", "3 open 0 acknowledged 2 ports 4 frames: open open"),
+    ]
+
+    var possible: List<Text> = ["5 open 0 acknowledged 3 ports 11 frames: open open"]
+    simulate(() => {
+      console = start_command("--journal j sample.log", has_terminal: true)
+      wait(1m)
+      if shows(console, "ended") {
+        for (keys, done) in steps {
+          console.type_text(keys)
+          wait(1m)
+          if work_shown(console) != done {
+            // An action that was cut short by a crash may have been saved just before it.
+            if not shows(console, "Not saved:") { possible.push(done) }
+            break
+          }
+
+          possible = [done]
+        }
+      }
+
+      kill(console)
+    })
+
+    if each(false, true) { power_loss() }
+    expect possible.has(work_shown(start("--journal j sample.log")))
+  })
+}
