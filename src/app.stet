@@ -10,7 +10,8 @@ import ./ledger { Entry }
 import ./listing { Listing }
 import ./mark { Change, Mark }
 import ./network {
-  Network, adds_to_port, gains_no_marks, keeps_other_ports, only_gains, total_frames,
+  Network, adds_to_port, gains_no_marks, gains_one_more, keeps_other_ports, only_gains,
+  total_frames,
 }
 import ./notes { Notes }
 
@@ -52,8 +53,9 @@ pub fn App.new(gap: QuietGap, take journal: Journal? = none) -> App {
 }
 
 pub fn App.receive(edit self, batch: [News]) {
-  // Arrivals don't move the selection.
+  // Arrivals don't move the selection, or join the frames that are being explained.
   claim old @selection is none or @selection == old @selection
+  claim @draft == old @draft
 
   // Each line but a blank one or a comment is kept as a frame, or counted as bad or as left out.
   claim counted(@feed, @network, @journal)
@@ -73,7 +75,17 @@ pub fn App.receive(edit self, batch: [News]) {
         + batch[..done].count(one => must_count(one))
     invariant if @selection is some(selection) { is_at_a_frame(@network, selection) }
 
+    spec before = @network
+    spec saved = @journal
     take_in(edit @feed, edit @network, edit @journal, news)
+    prove only_gains(old @network, @network)
+        and (old @journal is not none or gains_no_marks(old @network, @network)) by {
+      if news is :line(line)
+          and frame.parse(line) returns some(report)
+          and admitted(saved, report) is some((added, mark)) {
+        gains_one_more(old @network, before, @network, report.port_name, added, mark)
+      }
+    }
   }
 
   if @selection is none and not @network.names.is_empty() {
@@ -92,11 +104,15 @@ fn take_in(edit feed: Feed, edit network: Network, edit journal: Journal?, news:
     == counted(old feed, old network, old journal) + Int(must_count(news))
 
   // A good line adds its frame to the port that it names, and nothing else changes a port.
-  claim if news is :line(line) and frame.parse(line) returns some(report) {
-    takes_in(old network, network, old journal, report)
+  claim if news is :line(line)
+      and frame.parse(line) returns some(report)
+      and admitted(old journal, report) is some((added, mark)) {
+    adds_to_port(old network, network, report.port_name, added, mark)
   } else {
     identical(network, old network)
   }
+
+  claim (journal is none) == (old journal is none)
 
   var report = feed.receive(news) else return
   mark = if edit journal is some(saved) {
@@ -109,14 +125,11 @@ fn take_in(edit feed: Feed, edit network: Network, edit journal: Journal?, news:
 }
 
 // A frame comes with the mark that the journal has for it, unless the journal has it as removed.
-spec fn takes_in(was: Network, now: Network, journal: Journal?, report: Report) -> Bool {
-  saved =
-    journal?.ledger else return adds_to_port(was, now, report.port_name, report.frame, Mark {})
+spec fn admitted(journal: Journal?, report: Report) -> (Frame, Mark)? {
+  saved = journal?.ledger else return (report.frame, Mark {})
   numbered = ledger.next_of(saved, report)
-  match ledger.fate_in(saved.fates, numbered) {
-    :kept(mark) => adds_to_port(was, now, report.port_name, numbered.frame, mark)
-    :removed => identical(now, was)
-  }
+  :kept(mark) = ledger.fate_in(saved.fates, numbered) else return none
+  (numbered.frame, mark)
 }
 
 spec fn counted(feed: Feed, network: Network, journal: Journal?) -> Int {
@@ -125,7 +138,7 @@ spec fn counted(feed: Feed, network: Network, journal: Journal?) -> Int {
 
 // The action wasn't taken, and the screen has a reason to give.
 spec fn is_refused(was: App, now: App) -> Bool {
-  only_looks(was, now) and now.journal?.failure is not none
+  only_looks(was, now) and was.journal is not none and now.journal?.failure is not none
 }
 
 // Returns the selected port's history.
@@ -179,19 +192,20 @@ pub fn App.select_episode(edit self, row: Size) {
   @notes = @find_notes()
 }
 
+// These frames of the selected port get the change and no other frame does, or else it's refused.
+spec fn marks_or_refuses(was: App, now: App, chosen: [Id<Frame>], change: Change) -> Bool {
+  name = was.selection?.port_name else return only_looks(was, now)
+  is_refused(was, now)
+    or (now.selection == was.selection
+      and history.marks_only(was.network.ports[name], now.network.ports[name], chosen, change)
+      and keeps_other_ports(was.network, now.network, name))
+}
+
 pub fn App.mark_episode(edit self, change: Change) {
   // The selected episode's frames get the change, and no other frame does.
   claim @selection == old @selection
-  claim if @selection is some(selection) {
-    name = selection.port_name
-    was = (old @network).ports[name]
-    is_refused(old self, self)
-      or (history.marks_only(
-        was,
-        @network.ports[name],
-        was.members((old self).episode_row()),
-        change,
-      ) and keeps_other_ports(old @network, @network, name))
+  claim if (old self).port() is some(port) {
+    marks_or_refuses(old self, self, port.members((old self).episode_row()), change)
   }
 
   // Holding the key down on a long episode shouldn't go through its frames each time.
@@ -206,6 +220,16 @@ fn App.episode_frames(self) -> List<Id<Frame>> {
 
 // Changes the marks of some of the selected episode's frames.
 fn App.mark(edit self, chosen: [Id<Frame>], change: Change) {
+  claim marks_or_refuses(old self, self, chosen, change)
+
+  // It's saved before it's done, and what's saved is the frames that it changes.
+  claim before Network.mark { old @journal is none or Journal.save returned true }
+  claim before Journal.save(_, entry) {
+    entry.port_name == (old @selection)?.port_name
+      and entry.frames == (old @network).ports[entry.port_name].changed_by(chosen, change)
+      and entry.action == :mark(change)
+  }
+
   selection = @selection else return
   if edit @journal is some(journal) {
     frames = @network.ports[selection.port_name].changed_by(chosen, change)
@@ -228,9 +252,17 @@ pub fn App.start_draft(edit self) {
 
 // Acknowledges the draft's frames, and gives them its note.
 pub fn App.finish_draft(edit self) {
+  claim if old @draft is some(draft) {
+    marks_or_refuses(old self, self, draft.frames, :explain(note_from(draft.typed)))
+  }
+
   draft = @draft.take() else return
-  note = unicode.trim(draft.typed)
-  @mark(draft.frames, :explain(if note.is_empty() { none } else { Frozen.of(Text(note)) }))
+  @mark(draft.frames, :explain(note_from(draft.typed)))
+}
+
+fn note_from(typed: Str) -> Frozen<Text>? {
+  note = unicode.trim(typed)
+  if note.is_empty() { none } else { Frozen.of(Text(note)) }
 }
 
 // Removes the selected port, and selects its neighbor.
@@ -244,6 +276,14 @@ pub fn App.remove_port(edit self) {
   claim if old @selection is not none and not is_refused(old self, self) {
     (names, row) = ((old @network).names, (old self).port_row())
     @selection?.port_name == (names.get(row + 1) else names.get(row - 1))
+  }
+
+  // It's saved before it's done, and what's saved is the frames that the port has.
+  claim before Network.remove { old @journal is none or Journal.save returned true }
+  claim before Journal.save(_, entry) {
+    entry.port_name == (old @selection)?.port_name
+      and entry.frames == (old @network).ports[entry.port_name].frames.values
+      and entry.action is :remove
   }
 
   port_name = @selection?.port_name else return

@@ -67,15 +67,11 @@ pub type History {
   // An episode is acknowledged exactly when all of its frames are.
   claim @marks.size == @frames.values.size
   claim every id in @timeline.items {
-    @episodes.at(id).is_acknowledged == every member: Id<Frame> {
-      if @grouping.owner_of(member) == id { @marks[@frames.position_of(member)].is_acknowledged }
-    }
+    @episodes.at(id).is_acknowledged == is_all_acknowledged(@grouping, @frames, @marks, id)
   }
   // It has a note exactly when one of its frames has.
   claim every id in @timeline.items {
-    @episodes.at(id).has_note == any member: Id<Frame> {
-      @grouping.owner_of(member) == id and @marks[@frames.position_of(member)].note is not none
-    }
+    @episodes.at(id).has_note == has_any_note(@grouping, @frames, @marks, id)
   }
   // The running count is right.
   claim @acknowledged_count == @episodes.values.count(episode => episode.is_acknowledged)
@@ -86,6 +82,28 @@ pub spec fn has_frame_at(frames: [Frame], at: Int) -> Bool {
 
 spec fn has_frame_soon(frames: [Frame], at: Int, gap: Int) -> Bool {
   any one in frames { at < one.at <= at + gap }
+}
+
+spec fn is_all_acknowledged(
+  grouping: Groups<Episode, Frame>,
+  frames: IdMap<Frame>,
+  marks: [Mark],
+  id: Id<Episode>,
+) -> Bool {
+  every member: Id<Frame> {
+    if grouping.owner_of(member) == id { marks[frames.position_of(member)].is_acknowledged }
+  }
+}
+
+spec fn has_any_note(
+  grouping: Groups<Episode, Frame>,
+  frames: IdMap<Frame>,
+  marks: [Mark],
+  id: Id<Episode>,
+) -> Bool {
+  any member: Id<Frame> {
+    grouping.owner_of(member) == id and marks[frames.position_of(member)].note is not none
+  }
 }
 
 // Returns true if a frame at this time would be part of the episode.
@@ -213,6 +231,15 @@ pub proof fn gains_one_more(start: History, was: History, now: History, added: F
   prove now.frames.values[was.frames.values.size] == added
 }
 
+pub proof fn unmarked_is_all_open(port: History) {
+  require is_unmarked_from(port, 0)
+  claim is_all_open(port)
+
+  prove every id in port.timeline.items { not port.episodes.at(id).is_acknowledged } by {
+    ends_are_members(port, id, port.episodes.at(id).first)
+  }
+}
+
 pub fn History.new(gap: QuietGap) -> History { History { gap } }
 
 pub fn History.open_count(self) -> Int {
@@ -264,6 +291,10 @@ pub fn History.position_at(self, at: Millis) -> Size {
 
 // Returns those of the chosen frames whose marks the change would alter.
 pub fn History.changed_by(self, chosen: [Id<Frame>], change: Change) -> List<Frame> {
+  require every id in chosen { @frames.has(id) }
+  claim result
+    == chosen.filter(id => @mark_of(id).after(change) != @mark_of(id)).map(id => @frames.at(id))
+
   changed = chosen.filter(id => @mark_of(id).after(change) != @mark_of(id))
   changed.map(id => copy @frames.at(id))
 }
@@ -276,17 +307,38 @@ pub fn History.mark(edit self, position: Size, chosen: [Id<Frame>], change: Chan
   claim marks_only(old self, self, chosen, change)
 
   id = @timeline.at(position)
-  for member in chosen {
-    edit changed = @marks[@frames.position_of(member)]
-    changed = changed.after(change)
-  }
-
+  change_marks(edit @marks, @frames, chosen, change)
   members = @grouping.members_of(id)
   is_acknowledged = members.all(member => @marks[@frames.position_of(member)].is_acknowledged)
-  edit episode = @episodes.at(id)
-  @acknowledged_count += Int(is_acknowledged) - Int(episode.is_acknowledged)
-  episode.is_acknowledged = is_acknowledged
-  episode.has_note = members.any(member => @marks[@frames.position_of(member)].note is not none)
+  has_note = members.any(member => @marks[@frames.position_of(member)].note is not none)
+  if @episodes.at(id).is_acknowledged { @acknowledged_count -= 1 }
+  if is_acknowledged { @acknowledged_count += 1 }
+  @episodes.at(id) = Episode { ..@episodes.at(id), is_acknowledged, has_note }
+}
+
+fn change_marks(edit marks: List<Mark>, frames: IdMap<Frame>, chosen: [Id<Frame>], change: Change) {
+  proved require marks.size == frames.values.size and every id in chosen { frames.has(id) }
+  claim marks.size == (old marks).size
+  claim every id: Id<Frame> {
+    if frames.has(id) {
+      was = (old marks)[frames.position_of(id)]
+      marks[frames.position_of(id)] == if chosen.has(id) { was.after(change) } else { was }
+    }
+  }
+
+  for done, member in chosen {
+    invariant marks.size == (old marks).size
+    invariant every id: Id<Frame> {
+      if frames.has(id) {
+        was = (old marks)[frames.position_of(id)]
+        marks[frames.position_of(id)]
+          == if chosen[..done].has(id) { was.after(change) } else { was }
+      }
+    }
+
+    edit changed = marks[frames.position_of(member)]
+    changed = changed.after(change)
+  }
 }
 
 // Adds a frame, which may be earlier than those that are here. Its episode is then open, unless it
@@ -352,6 +404,7 @@ fn History.extend_episode(edit self, position: Size, take frame: Frame, take mar
 // Makes one episode of those at `position` and after it, for a frame that falls between them.
 fn History.join_episodes(edit self, position: Size, take frame: Frame, take mark: Mark) {
   proved require position == @position_at(frame.at) and @is_reached_from(position + 1, frame.at)
+  claim adds_only(old self, self, old frame, old mark)
 
   (earlier, later) = (@timeline.at(position), @timeline.at(position + 1))
   joined = @episodes.at(earlier).joined_to(lone_episode(frame, mark)).joined_to(@episodes.at(later))
@@ -371,8 +424,40 @@ fn History.join_episodes(edit self, position: Size, take frame: Frame, take mark
 
   if joined.is_acknowledged { @acknowledged_count += 1 }
   @episodes.at(kept) = joined
-  @grouping.put(kept, @frames.add(frame))
+  added = @frames.add(frame)
+  @grouping.put(kept, added)
   @marks.push(mark)
+  prove @marks[@frames.position_of(added)] == old mark and @grouping.owner_of(added) == kept
+  prove every member: Id<Frame> {
+    if (old @grouping).owner_of(member) is some(owner) {
+      @marks[@frames.position_of(member)] == (old self).mark_of(member)
+        and @grouping.owner_of(member) == if owner == absorbed { kept } else { owner }
+    }
+  }
+
+  prove every member: Id<Frame> {
+    if @grouping.owner_of(member) is not none {
+      member == added or (old @grouping).owner_of(member) is not none
+    }
+  }
+
+  prove joined.is_acknowledged == is_all_acknowledged(@grouping, @frames, @marks, kept)
+  prove joined.has_note == has_any_note(@grouping, @frames, @marks, kept)
+  prove every id in @timeline.items {
+    id == kept
+      or (id != absorbed
+        and (old @timeline).items.has(id)
+        and @episodes.at(id) == (old @episodes).at(id))
+  }
+
+  prove every id: Id<Episode> {
+    if id != kept and id != absorbed {
+      is_all_acknowledged(@grouping, @frames, @marks, id)
+          == is_all_acknowledged(old @grouping, old @frames, old @marks, id)
+        and has_any_note(@grouping, @frames, @marks, id)
+          == has_any_note(old @grouping, old @frames, old @marks, id)
+    }
+  }
 }
 
 // Only the claims need `episodes` and `frames`.

@@ -25,6 +25,11 @@ pub fn open(path: Path) -> Journal {
 // be taken.
 pub fn Journal.save(edit self, entry: Entry) -> Bool {
   claim result or @failure is not none
+  claim if result and not entry.frames.is_empty() {
+    JournalFile.add returned _ and @failure is none
+  }
+
+  claim before JournalFile.add(_, record) { bytes.spells(record, entry) }
 
   if entry.frames.is_empty() { return true }
   @failure = none

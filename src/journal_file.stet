@@ -33,6 +33,7 @@ pub type JournalFile {
   checksum: u32 = 0,
   may_have_unfinished_line: Bool = true,
 }
+  claim @may_have_unfinished_line or @end == @log.size
 
 // Passes each record to `replay`, which returns false if it can't read one. A missing or empty file
 // becomes a new journal, and a file that's refused is left as it was.
@@ -103,6 +104,8 @@ fn could_be_unfinished(line: [u8]) -> Bool {
 
 // Returns once the record is on the disk. If it fails, the record doesn't count.
 pub fn JournalFile.add(edit self, record: [u8]) {
+  claim if succeeds { @end > old @end and @log.synced_size == @end }
+
   body = codec.base64(record)
   checksum = crc.crc32c(@checksum, body.bytes)
   @add_line(concat([prefix(body.size, checksum), body]))
@@ -110,6 +113,11 @@ pub fn JournalFile.add(edit self, record: [u8]) {
 }
 
 fn JournalFile.add_line(edit self, line: [u8]) {
+  // The file ends with this line and its LF, just after the last finished one, and it's all synced.
+  claim if succeeds {
+    @end == old @end + line.size + 1 and @log.size == @end and @log.synced_size == @end
+  }
+
   if @may_have_unfinished_line {
     // Without this sync, a power cut could mix that line with the new one.
     @log.cut_to(@end)
