@@ -326,16 +326,7 @@ fn change_marks(edit marks: List<Mark>, frames: IdMap<Frame>, chosen: [Id<Frame>
     }
   }
 
-  for done, member in chosen {
-    invariant marks.size == (old marks).size
-    invariant every id: Id<Frame> {
-      if frames.has(id) {
-        was = (old marks)[frames.position_of(id)]
-        marks[frames.position_of(id)]
-          == if chosen[..done].has(id) { was.after(change) } else { was }
-      }
-    }
-
+  for member in chosen {
     edit changed = marks[frames.position_of(member)]
     changed = changed.after(change)
   }

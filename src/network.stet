@@ -80,15 +80,9 @@ pub proof fn gains_one_more(
     history.gains_one_more(first, was.ports[name], now.ports[name], added, mark)
   }
 
-  if gains_no_marks(start, was) and mark == Mark {} {
-    port = now.ports[name]
-    if start.ports.get(name) is some(first) {
-      prove history.is_unmarked_from(port, first.marks.size)
-      prove history.reopens_for_new_frames(first, port)
-    } else {
-      prove history.is_unmarked_from(port, 0)
-      history.unmarked_is_all_open(port)
-    }
+  if gains_no_marks(start, was) and mark == Mark {} and not start.ports.has(name) {
+    prove history.is_unmarked_from(now.ports[name], 0)
+    history.unmarked_is_all_open(now.ports[name])
   }
 }
 
