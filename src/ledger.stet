@@ -14,6 +14,10 @@ pub Entry is Bytes { is_saved = true }
 pub type Fate = kept(Mark) | removed
 
 pub fn Fate.after(self, action: Action) -> Fate {
+  // Only a removal leaves a frame out.
+  claim (result is :removed) == (self is :removed or action is :remove)
+  claim if self is :kept(was) and action is :mark(change) { result == :kept(was.after(change)) }
+
   match (self, action) {
     (:kept(was), :mark(change)) => :kept(was.after(change))
     (:removed, _) | (_, :remove) => :removed
@@ -46,6 +50,8 @@ pub fn Ledger.replay(edit self, entry: Entry) {
     is_named = report.port_name == entry.port_name and entry.frames.has(report.frame)
     fate_in(@fates, report) == if is_named { was.after(entry.action) } else { was }
   }
+
+  claim identical(@read_counts, old @read_counts) and @left_out_count == old @left_out_count
 
   for frame in entry.frames {
     edit fate = @fates.get_or_insert(Report { port_name: entry.port_name, frame }, :kept(Mark {}))
