@@ -50,6 +50,17 @@ test "an action that can't be saved doesn't happen, and a row says why until a s
   expect header(edit again) == "1 open 2 acknowledged 2 ports 4 frames" and not again.shows("*")
 }
 
+test "a small screen with a long note still says that an action wasn't saved" {
+  var first = restart()
+  first.press("ndy\re{"word ".repeat(50)}\r")
+  _ = take first
+  var second = restart("{capture}\nnoon")
+  second.session.resize(each((80, 14), (80, 8), (40, 8)))
+  Fs.free_bytes = 0
+  second.press("\r{up}{each("", "\r")}u")
+  for text in ["Note:", "Not saved:", "Left out 1", "Skipped 1"] { expect second.shows(text) }
+}
+
 test "a frame that comes again after its port was removed is a new one, in later runs too" {
   var first = restart("0 eth0 crc")
   first.press("dy")

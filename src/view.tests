@@ -199,6 +199,25 @@ test "a note doesn't reach an episode that's joined to its own while it's typed"
   expect port.marks.map(mark => mark.is_acknowledged) == noted
 }
 
+test "nothing moves the selection while the box is open" {
+  var desk = Desk.new(sample)
+  desk.press("n\re")
+
+  // The last three are a click on a port, a click on an episode and the wheel.
+  desk.press(
+    each(
+      down,
+      page_down,
+      "\t",
+      "\x1b[<0;3;4M\x1b[<0;3;4m",
+      "\x1b[<0;75;5M\x1b[<0;75;5m",
+      "\x1b[<65;75;5M",
+    )
+  )
+  desk.press("cable\r")
+  expect desk.selected() == "ack* 1970-01-01 00:00:00.000 1.000s 2"
+}
+
 test "every printable key types in the box, and Backspace erases" {
   var desk = Desk.new(sample)
   typed = "{List.filled_by(94, index => "{Char(u8(index + 33))}").join("")} é港"

@@ -1,6 +1,6 @@
 // Types into the built program, PROGRAM, on a terminal of its own, and checks what it draws. It
-// covers what the fakes can't: a million frames, a real pipe beside a real keyboard, and that
-// keyboard's names.
+// covers what the fakes can't: a million frames, with a journal too, a real lock, a real pipe
+// beside a real keyboard, and that keyboard's names.
 import exec
 import io
 import net
@@ -107,6 +107,39 @@ fn try_another_terminal() {
   _ = exec.stop(child, :term, 1s)
 }
 
+fn expect_journal_refused(arguments: Str, reason: Str) {
+  io.save("refused.sh", "\"$PROGRAM\" --journal {arguments}; echo \"exit $?\"")
+  (_child, terminal) = start("sh refused.sh")
+  var screen = tui.Pane.new(80, 24, 0)
+  wait_for(terminal, edit screen, reason)
+  wait_for(terminal, edit screen, "exit 1")
+}
+
+// The journal gets every frame of large.log, and the console that wrote it is killed.
+fn try_journal() {
+  io.save("journal.sh", `exec "$PROGRAM" --journal journal large.log`)
+  (child, terminal) = start("sh journal.sh")
+  var screen = tui.Pane.new(80, 24, 0)
+  wait_for(terminal, edit screen, "491 ports  1,000,000 frames")
+
+  // From the top of the list, this removes every port but flaky.
+  terminal.add("\x1b[H{"dy".repeat(490)}\reloose\r".bytes)
+  wait_for(terminal, edit screen, "Note: loose")
+  expect_journal_refused("journal large.log", "another console is using it")
+  _ = exec.stop(child, :kill, 1s)
+
+  play("sh journal.sh", [
+    ("", "Left out 980,000 removed frames."),
+    ("", "0 open  1 acknowledged"),
+    ("\r\r", "ack*  20,000 frames"),
+    ("", "Note: loose"),
+  ])
+
+  io.save("empty.log", "")
+  expect_journal_refused("empty.log < empty.log", "it's the capture")
+  expect_journal_refused("/dev/null large.log", "a device")
+}
+
 fn main() {
   program = settings.program("PROGRAM") else panic("PROGRAM isn't set")
   io.save("large.log", large_capture())
@@ -117,6 +150,8 @@ fn main() {
     ("a", "980,000 open  1 acknowledged"),
     ("\x1b[Ddy", "980,000 open  0 acknowledged"),
   ])
+
+  try_journal()
 
   // The feed keeps its pipe open with blank lines, until the program has gone.
   io.save("live.sh", `(echo 0 eth0 crc; while sleep 0.1 && echo; do :; done) | "$PROGRAM"`)
