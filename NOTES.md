@@ -1,7 +1,7 @@
 # Notes
 
 ## Open questions
-None.
+- Should a journal that has lost whole actions from its end be refused as damaged? It looks just like one that a crash cut short, so for now it opens with the actions that are left.
 
 ## Rules that must always hold
 1. Two consecutive frames of a port are in the same episode exactly when they're at most the quiet gap apart.
@@ -17,7 +17,7 @@ None.
 11. No frame is acknowledged, given a note or left out unless I did that to it, whatever the input and the gap are after a restart.
 12. With a journal, whatever the screen showed as done is still done after a restart, however the console ended. An action that a crash cuts short is lost whole, and one that can't be saved doesn't happen.
 13. The capture is never changed, and neither is a file that's refused as a journal.
-14. Without a journal, nothing is saved and nothing is slower. With one, a million saved frames load in seconds, and acknowledging an ordinary episode stays prompt.
+14. Without a journal, nothing is saved, and loading and keys stay as fast as they were. With one, a million saved frames load in seconds, and acknowledging an ordinary episode stays prompt.
 
 ## Other rules
 - A capture is text, with one frame on each line as README.md shows. The program doesn't read pcap.
@@ -27,7 +27,7 @@ None.
 - Frames are recognized by the millisecond, and by the exact bytes of their kind and detail, even bytes that aren't UTF-8 and so look alike.
 - Only frames that were removed in earlier runs count as left out. One that's left out, or removed in this run, still counts among its identical frames.
 - A key that would change no frame saves nothing, so it neither brings up `Not saved:` nor clears it.
-- A journal that's moved, replaced or changed while the console runs can't be saved to.
+- A journal that's moved, replaced, cut or added to while the console runs can't be saved to.
 - The `Explain` box closes at Enter, even if the note can't be saved.
 - Any kind of white space is dropped from a note's ends.
 - A bad line is skipped. The screen counts those lines, and gives the number of the first and what's wrong with it.

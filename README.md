@@ -5,6 +5,7 @@ Build it with `stet release`, and run it on a capture file or a live feed:
 
     out/main sample.log
     tail -n +1 -F sample.log | out/main --gap 500
+    out/main --journal work.journal sample.log
 
 `--gap` is in milliseconds, and is 5000 unless you give it. A named pipe works as the file too, and so does another terminal, such as a serial line.
 
@@ -23,14 +24,30 @@ Each line is one frame, `TIME PORT KIND [DETAIL]`. TIME is RFC 3339, or millisec
 | `n`, `p` | Go to the next or the previous port |
 | `/` | Jump to a port by typing part of its name |
 | `a` | Acknowledge the episode, from the list of episodes or of its frames |
+| `e` | Explain it: type a note, and Enter acknowledges the frames that it had at `e` and gives them that note. A blank one clears their notes, and Esc cancels |
+| `u` | Take back the acknowledgement of all of its frames, and leave their notes |
 | `d`, then `y` | Remove the port |
 | `q` | Quit |
+
+An episode is acknowledged exactly when all of its frames are. One with a note on any frame reads `ack*` or `open*`, and while it's selected its notes get up to three rows under the lists.
 
 A key acts on what was drawn. A frame that the screen's counts didn't include yet counts as arriving after the key, so it reopens the episode that it joins, or brings a removed port back. What was drawn counts as seen, however briefly: there's no pause in which to notice it.
 
 A port's name that doesn't fit has its middle cut out, as in `TenGigab…t1/0/11`, so names that differ only in the middle can look alike until one is selected. The selected port's whole name is in the title, or else on a row of its own under the lists, unless it's wider than the screen.
 
-Everything is kept in memory, and nothing is saved. A million frames load in about 2 seconds and take about 230 MB, or in about 7 seconds if they're shuffled. The list of ports suits up to some tens of thousands: 100,000 take a few seconds to load, and that grows with their square.
+All frames are kept in memory. A million load in about 2 seconds and take about 260 MB, or in about 7 seconds if they're shuffled. Acknowledging an episode of a million frames takes about 25 ms. The list of ports suits up to some tens of thousands: 100,000 take a few seconds to load, and that grows with their square.
+
+## The journal
+`--journal JOURNAL` saves acknowledgements, notes and removals in that file, and applies those that are already there. A missing or empty file starts a new journal. Without the option, nothing is saved.
+
+Your work belongs to frames, so the capture may grow or lose lines, and `--gap` may change. A frame is recognized by its port, time, kind and detail. Of identical frames, the first one read stands for the first in earlier runs, the second for the second, and so on. **So a new frame that's identical to a saved one that wasn't read again is taken for it,** and comes acknowledged, with its note, or is left out. Frames that were removed in earlier runs are left out of the lists and counts, and a row counts them. What's saved about frames that a run doesn't read stays saved.
+
+Each action is on the disk before it's shown as done, and one that a crash cuts short is lost whole. If it can't be saved, it doesn't happen, and a row says `Not saved:` and why until a save succeeds. A journal is refused, and left as it was, if it can't be read or written, is in use, is damaged or is something else.
+
+Its other limits:
+- A journal that has lost its end, as in a copy that was interrupted, looks just like one that a crash cut short. It opens with the actions that are whole.
+- If a failing disk won't even let a failed save be cut off, that action may show as done after a restart.
+- It only grows, by a little more than the lines of the frames that each action changes. A million saved frames add about a second to the start, and bring the memory to about 550 MB. Saving an ordinary episode takes a few milliseconds, and one of a million frames about a quarter of a second.
 
 ## What's proved
 These hold for any frames, in any order.
@@ -41,19 +58,26 @@ Episodes and ports (src/history.stet and src/network.stet):
 - An episode starts at its earliest frame and ends at its latest, so none is empty.
 - No episode points at a missing frame, and no frame is in a missing episode, whatever is acknowledged or removed.
 - The counts of open and acknowledged episodes, of ports and of frames are right, and the acknowledged count never exceeds the total.
-- An episode that gains a frame is open. One that's more than the quiet gap from the new frame keeps its frames, and its acknowledgement.
+- An episode is acknowledged exactly when all of its frames are, and has a note exactly when one of them has.
+- An episode that gains a frame is open, unless that frame comes acknowledged from the journal. One that's more than the quiet gap from the new frame keeps its frames, and its acknowledgement.
 - Adding to a port, acknowledging in it or removing it leaves the other ports as they were.
 
 The selection (src/app.stet):
 - While there are any ports, an episode that exists is selected, and arriving frames don't move the selection off it.
-- Acknowledging marks the selected episode and no other.
+- Acknowledging or taking back changes the selected episode's frames and no others, and leaves their notes. Explaining acknowledges the frames that the episode had when it began, and gives the note to those and no others.
 - Choosing a port or an episode, and opening, closing or moving among an episode's frames, change no port.
 - Removing takes the selected port and no other. The next port is then selected, or the one before if there's no next.
+- With a journal, each of those actions may be refused instead. It then changes no port, and there's a reason to show.
 
 The input (src/frame.stet, src/feed.stet and src/app.stet):
-- Each line that reaches the console is kept as a frame or counted as bad, unless it's blank or a comment. One with a carriage return in the middle is always counted as bad.
-- Taking in a good line adds its frame to the port that the parser read from it. Taking in any other line changes no port.
-- Taking in several lines at once loses no port or frame and acknowledges nothing. An episode that gains a frame is open, and one that no new frame is near keeps its acknowledgement.
+- Each line that reaches the console is kept as a frame, or counted as bad or as left out, unless it's blank or a comment. One with a carriage return in the middle is always counted as bad.
+- Taking in a good line adds its frame to the port that the parser read from it, open and with no note, or else as the journal has it. Taking in any other line, or a frame that the journal has as removed, changes no port.
+- Taking in several lines at once loses no port or frame, and changes no earlier frame's acknowledgement or note. An episode that no new frame is near keeps its acknowledgement. Without a journal, the new frames are open and have no note, and so an episode that gains one is open.
+
+The journal (src/ledger.stet, src/journal.stet, src/journal_file.stet and src/app.stet):
+- Replaying a saved action applies it to the frames that it names, and to no others. A frame that none names is open, has no note and isn't left out.
+- Identical frames are numbered in the order that they're read, and each gets what was replayed for its own number.
+- An action that changes any frame isn't done until it has been handed to the file with just those frames, and the file has grown and been synced. That the file gives those actions back, after any crash, is only tested.
 
 The event loop (src/console.stet):
 - After frames are taken in, no key is handled until a draw has finished, and handling a key takes in no frames. That the draw shows those frames is only tested.
@@ -64,7 +88,9 @@ Otherwise the proofs stop at the console's state, and say nothing about keys or 
 - **Reading:** that every line of a file or a pipe reaches the console, which lines are good, and what's read from them.
 - **Batches:** that the frames gained from several lines at once are just those of the lines. Their number is proved.
 - **The screen:** which action each key calls, what's drawn, the warnings, the opened episode's list of frames, the order of ports and jumping. src/screen.tests compares the screen with a plain model, while frames arrive between random keys. src/main.tests uses that model to check that keys which race with a live feed act on what was drawn, even on a slow terminal. src/view.tests checks how random names are shortened at random widths. Scrolling, searching and held keys have examples.
-- **The built program:** test/run.stet gives it a million frames, a real pipe, redirected input, a second terminal and the keyboard's names.
+- **Notes:** that the spaces at their ends are dropped, and which are listed for an episode, in what order.
+- **The journal's file:** src/journal_file.tests cuts it short and changes it at every byte, and cuts the power or fails the disk at every write. src/journal.tests compares many runs, with random input, gaps and actions, with a plain model. src/restart.tests runs the whole program on a simulated machine, with kills, power cuts, a bad disk, a second console and the files that are refused.
+- **The built program:** test/run.stet gives it a million frames, a journal of them all, a real lock, a real pipe, redirected input, a second terminal and the keyboard's names.
 - **Speed:** that a port's frames don't take quadratic time, in four orders of arrival.
 
-The lookups of rows, ports and frames that the screen makes are checked at run time, and one that fails ends the program.
+The lookups of rows, ports and frames that the screen makes are checked at run time, and so is that the frames being explained are still in the selected episode. A check that fails ends the program.
