@@ -118,17 +118,28 @@ fn JournalFile.add_line(edit self, line: [u8]) {
     @end == old @end + line.size + 1 and @log.size == @end and @log.synced_size == @end
   }
 
-  if @may_have_unfinished_line {
-    // Without this sync, a power cut could mix that line with the new one.
-    @log.cut_to(@end)
+  if @may_have_unfinished_line { @cut_unfinished_line() }
+  @may_have_unfinished_line = true
+  {
+    @log.add(line)
     @log.sync()
+    @log.add("\n")
+    @log.sync()
+  } catch e {
+    // The LF may have been written even so. If this cut fails too, the next line tries it again.
+    @cut_unfinished_line() catch _ {}
+    fail e
   }
 
-  @may_have_unfinished_line = true
-  @log.add(line)
-  @log.sync()
-  @log.add("\n")
-  @log.sync()
   @end = @log.size
   @may_have_unfinished_line = false
+}
+
+fn JournalFile.cut_unfinished_line(edit self) {
+  proved require @may_have_unfinished_line
+
+  @log.cut_to(@end)
+
+  // Without this sync, a power cut could mix that line with the next one.
+  @log.sync()
 }

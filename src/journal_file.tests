@@ -155,3 +155,18 @@ test "a disk that fills up at any byte loses only that record" {
   _ = take file
   expect records() == if is_retried { ["two"] } else { [] }
 }
+
+test "a record that fails is left out, even if the next try at the disk fails too" {
+  var file = open("j", _ => true)
+  Fs.failing_calls = [each(0..30), each(0..3)]
+  saved: List<Text> = {
+    file.add("one")
+    ["one"]
+  } catch _ {
+    []
+  }
+
+  Fs.failing_calls = []
+  _ = take file
+  expect records() == saved
+}
