@@ -1,7 +1,7 @@
 # Notes
 
 ## Open questions
-- Should a journal that has lost whole actions from its end be refused as damaged? It looks just like one that a crash cut short, so for now it opens with the actions that are left.
+- Should `E` leave out the frames that arrive while its note is typed, as `e` does? It's meant to leave the port with no open episodes, so for now it takes all that were drawn before Enter, as `y` does for a removal.
 
 ## Rules that must always hold
 1. Two consecutive frames of a port are in the same episode exactly when they're at most the quiet gap apart.
@@ -18,6 +18,9 @@
 12. With a journal, whatever the screen showed as done is still done after a restart, however the console ended. An action that a crash cuts short is lost whole, and one that can't be saved doesn't happen.
 13. The capture is never changed, and neither is a file that's refused as a journal.
 14. Without a journal, nothing is saved, and loading and keys stay as fast as they were. With one, a million saved frames load in seconds, and acknowledging an ordinary episode stays prompt.
+15. `E` changes nothing on any other port, and never replaces the note of a frame that's already acknowledged.
+16. `E` takes a second or two at most on a port with 100,000 open episodes, with or without a journal.
+17. The journals that I already have still open, with all of their work.
 
 ## Other rules
 - A capture is text, with one frame on each line as README.md shows. The program doesn't read pcap.
@@ -28,7 +31,8 @@
 - Only frames that were removed in earlier runs count as left out. One that's left out, or removed in this run, still counts among its identical frames.
 - A key that would change no frame saves nothing, so it neither brings up `Not saved:` nor clears it.
 - A journal that's moved, replaced, cut or added to while the console runs can't be saved to.
-- The `Explain` box closes at Enter, even if the note can't be saved.
+- The `Explain` and `Explain all` boxes close at Enter, even if the note can't be saved.
+- With a journal, `E` is one action, so all of its episodes are saved or none is.
 - Any kind of white space is dropped from a note's ends.
 - A bad line is skipped. The screen counts those lines, and gives the number of the first and what's wrong with it.
 - A line ends in LF or CR LF, and one with a carriage return in the middle is bad, even if it's a comment. A live feed's line isn't taken until it has ended, so a feed that has only carriage returns shows nothing until it closes.
@@ -39,6 +43,6 @@
 - A jump matches the typed letters in order, anywhere in a whole name. It ignores accents, and case unless I type a capital, but a port's whole name is always the best match.
 - The selection stays on its port, episode and frame as others arrive. Choosing a port selects its first open episode, or its first episode if none is open.
 - The selected frame's kind and detail get up to four rows under the list, and the rest isn't shown.
-- `n`, `p`, `/` and `d` don't work while an episode's frames are shown.
+- `n`, `p`, `/`, `d` and `E` don't work while an episode's frames are shown.
 - A file is read up to the size that it had at the start. The header says `live` until the input ends, and then `ended` or `failed`, and the screen stays up.
 - The exit code is 0 after `q`, 130 after Ctrl-C, 1 if the input couldn't be read, the journal is refused or there's no terminal, and 2 for a wrong command line, which includes naming the keyboard as FILE.
