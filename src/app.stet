@@ -218,7 +218,7 @@ fn App.episode_frames(self) -> List<Id<Frame>> {
   copy port.members(@episode_row())
 }
 
-// Changes the marks of some of the selected episode's frames.
+// Changes the marks of some of the selected port's frames.
 fn App.mark(edit self, chosen: [Id<Frame>], change: Change) {
   claim marks_or_refuses(old self, self, chosen, change)
 
@@ -238,7 +238,7 @@ fn App.mark(edit self, chosen: [Id<Frame>], change: Change) {
     }
   }
 
-  @network.mark(selection.port_name, @episode_row(), chosen, change)
+  @network.mark(selection.port_name, chosen, change)
   if change is :explain(_) { @notes = @find_notes() }
 }
 

@@ -299,21 +299,34 @@ pub fn History.changed_by(self, chosen: [Id<Frame>], change: Change) -> List<Fra
   changed.map(id => copy @frames.at(id))
 }
 
-// Changes the marks of some of the frames of the episode at this position.
-pub fn History.mark(edit self, position: Size, chosen: [Id<Frame>], change: Change) {
-  require position < @timeline.size
-  require every member in chosen { @grouping.owner_of(member) == @timeline.at(position) }
-
+// Changes the marks of the chosen frames, which may be in any of the episodes.
+pub fn History.mark(edit self, chosen: [Id<Frame>], change: Change) {
   claim marks_only(old self, self, chosen, change)
 
-  id = @timeline.at(position)
+  owners = owners_of(@grouping, chosen)
   change_marks(edit @marks, @frames, chosen, change)
-  members = @grouping.members_of(id)
-  is_acknowledged = members.all(member => @marks[@frames.position_of(member)].is_acknowledged)
-  has_note = members.any(member => @marks[@frames.position_of(member)].note is not none)
-  if @episodes.at(id).is_acknowledged { @acknowledged_count -= 1 }
-  if is_acknowledged { @acknowledged_count += 1 }
-  @episodes.at(id) = Episode { ..@episodes.at(id), is_acknowledged, has_note }
+  for id in owners {
+    members = @grouping.members_of(id)
+    is_acknowledged = members.all(member => @marks[@frames.position_of(member)].is_acknowledged)
+    has_note = members.any(member => @marks[@frames.position_of(member)].note is not none)
+    if @episodes.at(id).is_acknowledged { @acknowledged_count -= 1 }
+    if is_acknowledged { @acknowledged_count += 1 }
+    @episodes.at(id) = Episode { ..@episodes.at(id), is_acknowledged, has_note }
+  }
+}
+
+// Returns the episodes that these frames are in.
+fn owners_of(grouping: Groups<Episode, Frame>, chosen: [Id<Frame>]) -> Set<Id<Episode>> {
+  var owners = Set<Id<Episode>>(), latest: Id<Episode>? = none
+  for member in chosen {
+    owner = grouping.owner_of(member) else panic("only this port's frames are chosen")
+
+    // This saves a long episode from being looked up for each of its frames.
+    if owner != latest { owners.add(owner) }
+    latest = owner
+  }
+
+  owners
 }
 
 fn change_marks(edit marks: List<Mark>, frames: IdMap<Frame>, chosen: [Id<Frame>], change: Change) {

@@ -62,9 +62,7 @@ test "frames in any order are grouped as if they were sorted" (
   expect history_of(gap, times).times() == split_at_gaps(gap, times)
 }
 
-fn History.acknowledge(edit self, position: Size) {
-  @mark(position, copy @members(position), :acknowledge)
-}
+fn History.acknowledge(edit self, position: Size) { @mark(copy @members(position), :acknowledge) }
 
 fn History.states(self) -> List<Bool> {
   List.filled_by(@timeline.size, position => @episode(position).is_acknowledged)
@@ -81,12 +79,20 @@ test "acknowledging twice counts once" {
 test "an episode is acknowledged once all of its frames are, and until one is taken back" {
   var history = history_of(10, [0, 5, 20])
   (first, second) = (history.members(0)[0], history.members(0)[1])
-  history.mark(0, [first], :acknowledge)
+  history.mark([first], :acknowledge)
   expect history.states() == [false, false]
-  history.mark(0, [second], :acknowledge)
+  history.mark([second], :acknowledge)
   expect history.states() == [true, false] and history.acknowledged_count == 1
-  history.mark(0, [each(first, second)], :take_back)
+  history.mark([each(first, second)], :take_back)
   expect history.states() == [false, false] and history.acknowledged_count == 0
+}
+
+test "frames of several episodes can be marked at once, in any order" {
+  var history = history_of(10, [0, 20, 5, 25, 40, 60])
+  ids = history.frames.ids()
+  history.mark([ids[0], ids[5], ids[1], ids[2]], :explain(Frozen.of(Text("cable"))))
+  expect history.states() == [true, false, false, true] and history.acknowledged_count == 2
+  expect List.filled_by(4, row => history.episode(row).has_note) == [true, true, false, true]
 }
 
 test "a new frame reopens its own episode, and no other" {

@@ -100,15 +100,15 @@ pub fn Network.add(edit self, name: Str, take frame: Frame, take mark: Mark = Ma
   @ports[name].add(frame, mark)
 }
 
-// Changes the marks of some of the frames of the episode at this position in the port's timeline.
-pub fn Network.mark(edit self, name: Str, position: Size, chosen: [Id<Frame>], change: Change) {
+// Changes the marks of some of the port's frames.
+pub fn Network.mark(edit self, name: Str, chosen: [Id<Frame>], change: Change) {
   claim @ports.get(name) is some(port)
     and (old @ports).get(name) is some(was)
     and history.marks_only(was, port, chosen, change)
 
   claim keeps_other_ports(old self, self, name)
 
-  @ports[name].mark(position, chosen, change)
+  @ports[name].mark(chosen, change)
 }
 
 // Removes a port, with its episodes and their frames.

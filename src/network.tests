@@ -30,7 +30,7 @@ test "a removed port's counts go with it, and it starts afresh if it reports aga
   for name in ["a", "b"] {
     network.report(name, 0)
     network.report(name, 50)
-    network.mark(name, 0, copy network.ports[name].members(0), :acknowledge)
+    network.mark(name, copy network.ports[name].members(0), :acknowledge)
   }
 
   network.remove("a")
