@@ -19,8 +19,13 @@ import ./notes { Notes }
 // episode after new frames have added others or joined it to its neighbor.
 pub data Selection { port_name: Text, at: Millis }
 
-// A note that's being typed, and the frames that the selected episode had when that began.
-pub data Draft { frames: List<Id<Frame>>, typed: Text = "" }
+// Which of the selected port's frames a note is for.
+pub type Subject =
+  | episode(frames: List<Id<Frame>>)  // those that the selected episode had when the note was begun
+  | all_open                          // those that aren't acknowledged when it's finished
+
+// A note that's being typed.
+pub data Draft { subject: Subject, typed: Text = "" }
 
 pub type App {
   pub readonly network: Network,
@@ -53,7 +58,7 @@ pub fn App.new(gap: QuietGap, take journal: Journal? = none) -> App {
 }
 
 pub fn App.receive(edit self, batch: [News]) {
-  // Arrivals don't move the selection, or join the frames that are being explained.
+  // Arrivals don't move the selection, or join the frames of an episode that's being explained.
   claim old @selection is none or @selection == old @selection
   claim @draft == old @draft
 
@@ -245,19 +250,32 @@ fn App.mark(edit self, chosen: [Id<Frame>], change: Change) {
 // The episode has to stay selected until the draft is finished or dropped.
 pub fn App.start_draft(edit self) {
   claim only_looks(old self, self)
-  claim if @port() is some(port) { @draft == Draft { frames: port.members(@episode_row()) } }
+  claim if @port() is some(port) {
+    @draft == Draft { subject: :episode(port.members(@episode_row())) }
+  }
 
-  @draft = Draft { frames: @episode_frames() }
+  @draft = Draft { subject: :episode(@episode_frames()) }
+}
+
+// Starts a note for all of the selected port's open episodes, if it has any. The port has to stay
+// selected until the draft is finished or dropped.
+pub fn App.start_port_draft(edit self) {
+  port = @port() else return
+  if port.open_count() > 0 { @draft = Draft { subject: :all_open } }
 }
 
 // Acknowledges the draft's frames, and gives them its note.
 pub fn App.finish_draft(edit self) {
-  claim if old @draft is some(draft) {
-    marks_or_refuses(old self, self, draft.frames, :explain(note_from(draft.typed)))
+  claim if old @draft is some(draft) and draft.subject is :episode(frames) {
+    marks_or_refuses(old self, self, frames, :explain(note_from(draft.typed)))
   }
 
   draft = @draft.take() else return
-  @mark(draft.frames, :explain(note_from(draft.typed)))
+  change = Change.explain(note_from(draft.typed))
+  match draft.subject {
+    :episode(frames) => @mark(frames, change)
+    :all_open => @mark(@port()?.open_frames() else return, change)
+  }
 }
 
 fn note_from(typed: Str) -> Frozen<Text>? {

@@ -269,6 +269,11 @@ pub fn History.mark_of(self, id: Id<Frame>) -> read Mark {
   @marks[@frames.position_of(id)]
 }
 
+// Returns the frames that aren't acknowledged, in order of arrival.
+pub fn History.open_frames(self) -> List<Id<Frame>> {
+  @frames.ids().filter(id => not @mark_of(id).is_acknowledged)
+}
+
 // Returns the position of the earliest episode that's open.
 pub fn History.first_open(self) -> Size? {
   for position in 0..@timeline.size {

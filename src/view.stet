@@ -78,7 +78,10 @@ fn port_keys(edit app: App) {
 
   if ui.is_pressed(:char('p'), help: "prev") and row > 0 { app.select_port(row - 1) }
   if ui.is_pressed(:char('/'), help: "jump") { app.search = jump.Search {} }
-  if ui.is_pressed(:char('d'), help: "remove") { app.is_confirming_removal = true }
+
+  // The key help would call E "shift+e", so it's listed with d, which works in the same places.
+  if ui.is_pressed(:char('d'), help: "remove  E explain all") { app.is_confirming_removal = true }
+  if ui.is_pressed(:char('E')) { app.start_port_draft() }
 }
 
 fn episode_keys(edit app: App) {
@@ -280,8 +283,12 @@ fn jump_dialog(edit app: App) {
 }
 
 fn explain_dialog(edit app: App) {
-  if app.draft is none { return }
-  ui.dialog("explain", "Explain", () => {
+  title = match app.draft?.subject else return {
+    :episode(_) => "Explain"
+    :all_open => "Explain all"
+  }
+
+  ui.dialog("explain", title, () => {
     edit draft = app.draft else return
     if ui.text_input("note", edit draft.typed) { app.finish_draft() }
     if ui.is_pressed(:escape, help: "cancel") { app.draft = none }
