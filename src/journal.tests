@@ -16,6 +16,7 @@ test "each kind of action is still done after a restart" {
     ("\ra", "2 open 1 acknowledged 2 ports 4 frames", "ack "),
     ("\ra{down}au", "2 open 1 acknowledged 2 ports 4 frames", "ack "),
     ("\recable\ru", "3 open 0 acknowledged 2 ports 4 frames", "Note: cable"),
+    ("Ecable\r", "1 open 2 acknowledged 2 ports 4 frames", "Note: cable"),
     ("dy", "1 open 0 acknowledged 1 port 1 frame", "Left out 3 removed frames."),
     ("ndy", "2 open 0 acknowledged 1 port 3 frames", "Left out 1 removed frame."),
     ("dydy", "0 open 0 acknowledged 0 ports 0 frames", "Left out 4 removed frames."),
@@ -34,7 +35,7 @@ test "an action that can't be saved doesn't happen, and a row says why until a s
   desk.press("\ra")
   before = desk.render().text().lines()[..6]
   Fs.free_bytes = 0
-  desk.press(each("u", "ecable\r", "dy"))
+  desk.press(each("u", "ecable\r", "Ecable\r", "dy"))
   expect desk.render().text().lines()[..6] == before and not desk.shows("Note:")
   expect desk.shows("\nNot saved: the disk is full")
 
@@ -122,6 +123,7 @@ type Step =
   | acknowledge(Choice)
   | take_back(Choice)
   | explain(Choice, Word?, meanwhile: Line?)
+  | explain_all(Choice, Word?, meanwhile: Line?)
   | remove(Choice)
   | restart(SmallGap, Rereading)
 
@@ -162,35 +164,55 @@ fn Model.episodes(self, name: Str) -> List<List<Int>> {
   episodes
 }
 
+fn Model.open_frames(self, name: Str) -> List<Int> {
+  @episodes(name).flat_map(all => all).filter(found => not @known[found].is_acknowledged)
+}
+
 fn arrive(edit app: App, edit model: Model, line: Line) {
   app.receive([:line(model.arrive(line).into_bytes())])
+}
+
+fn type_note(edit app: App, edit model: Model, word: Word?, meanwhile: Line?) {
+  if meanwhile is some(line) { arrive(edit app, edit model, line) }
+  if edit app.draft is some(draft) { draft.typed = word?.name else "" }
+  app.finish_draft()
 }
 
 fn act(edit app: App, edit model: Model, choice: Choice, step: Step) {
   if app.network.names.is_empty() { return }
   app.select_port(Int(choice.port) % app.network.names.size)
-  episodes = model.episodes(app.network.names[app.port_row()])
+  name = app.network.names[app.port_row()]
+  episodes = model.episodes(name)
   row = Int(choice.episode) % episodes.size
   app.select_episode(row)
   Fs.free_bytes = if choice.is_disk_full { 0 } else { 1_000_000 }
+  var chosen = copy episodes[row]
   match step {
     :acknowledge(_) => app.mark_episode(:acknowledge)
     :take_back(_) => app.mark_episode(:take_back)
     :explain(_, word, meanwhile) => {
       app.start_draft()
-      if meanwhile is some(line) { arrive(edit app, edit model, line) }
-      if edit app.draft is some(draft) { draft.typed = word?.name else "" }
-      app.finish_draft()
+      type_note(edit app, edit model, word, meanwhile)
     }
-    else => app.remove_port()
+    :explain_all(_, word, meanwhile) => {
+      app.start_port_draft()
+      expect (app.draft is none) == model.open_frames(name).is_empty()
+      if app.draft is none { return }
+      type_note(edit app, edit model, word, meanwhile)
+      chosen = model.open_frames(name)
+    }
+    else => {
+      app.remove_port()
+      chosen = episodes.flat_map(all => all)
+    }
   }
 
   if choice.is_disk_full { return }
-  for found in if step is :remove(_) { episodes.flat_map(all => all) } else { episodes[row] } {
+  for found in chosen {
     edit one = model.known[found]
     one.is_acknowledged = step is not :take_back(_)
     one.is_removed = step is :remove(_)
-    if step is :explain(_, word, _) { one.note = word }
+    if step is :explain(_, word, _) | :explain_all(_, word, _) { one.note = word }
   }
 }
 
@@ -233,6 +255,7 @@ test "frames get what was done to them and nothing else, whatever is read and at
       :acknowledge(choice) | :take_back(choice) | :explain(choice, _, _) | :remove(choice) => {
         act(edit app, edit model, choice, step)
       }
+      :explain_all(choice, _, _) => act(edit app, edit model, choice, step)
       :restart(gap, rereading) => {
         lines: List<Line> = match rereading {
           :nothing => []

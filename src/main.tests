@@ -228,6 +228,14 @@ test "y removes a frame that was drawn while it asked" {
   expect screen.starts_with("0 open 0 acknowledged 0 ports 0 frames")
 }
 
+test "E takes in a frame that was drawn before Enter, and leaves open one that wasn't" {
+  run_as_written()
+  (is_drawn, counts, state) =
+    each((false, "1 open 2 acknowledged", "open"), (true, "0 open 3 acknowledged", "ack*"))
+  screen = press_around(two_episodes, "Ecable", "60000 eth0 crc\n", "\r", is_drawn)
+  expect screen.starts_with(counts) and screen.contains("{state} 1970-01-01 00:01:00.000")
+}
+
 // eth0 gets a frame every millisecond, stamped 0, 1, 2 and so on.
 fn steady_feed(count: Size) -> Script {
   var feed = Script {}
@@ -318,7 +326,7 @@ test "keys act on what was drawn, and the other frames count as arriving after t
 test "frames appear while a key is held down, even in a dialog" {
   run_as_written()
   pipe_in(steady_feed(300))
-  (first_key, held) = each(("\r", "a"), ("d", "x"), ("/", "\x7f"), ("\re", "x"))
+  (first_key, held) = each(("\r", "a"), ("d", "x"), ("/", "\x7f"), ("\re", "x"), ("E", "x"))
   Stdin.after(50ms, first_key)
   for at in 51..250 { Stdin.after(Duration.from_ms(at), held) }
   Stdin.after(250ms, "\x03")

@@ -27,6 +27,7 @@ pub table Key | typed: Str {
   a           | "a"
   d           | "d"
   e           | "e"
+  capital_e   | "E"
   n           | "n"
   p           | "p"
   u           | "u"
@@ -43,6 +44,7 @@ pub type Route =
   | to_remove
   | to_explain
   | to_explain_next_episode
+  | to_explain_all
 
 pub fn Route.keys(self) -> List<Key> {
   match self {
@@ -52,6 +54,7 @@ pub fn Route.keys(self) -> List<Key> {
     :to_remove => [:escape, :d, :y]
     :to_explain => [:escape, :escape, :enter, :e, :y]
     :to_explain_next_episode => [:escape, :escape, :enter, :down, :e, :n, :enter]
+    :to_explain_all => [:escape, :capital_e, :p, :enter]
   }
 }
 
@@ -64,9 +67,9 @@ data Seen {
   note: Text = "",
 }
 
-// The lines of the frames that are being explained, and what's been typed on each side of the
-// cursor.
-data Draft { lines: List<Int>, before: Text = "", after: Text = "" }
+// The lines of the frames that `e` is explaining, or none for `E`, and what's been typed on each
+// side of the cursor.
+data Draft { lines: List<Int>?, before: Text = "", after: Text = "" }
 
 type Place = ports | episodes | frames
 
@@ -171,6 +174,9 @@ pub fn Model.press(edit self, key: Key) {
       }
     }
     (:e, :episodes | :frames) => @draft = Draft { lines: @episode().map(one => one.line) }
+    (:capital_e, :ports | :episodes) if not @episodes().all(episode => is_explained(episode)) => {
+      @draft = Draft { lines: none }
+    }
     (:n, :ports | :episodes) => @move(:ports, @row(:ports) + 1)
     (:p, :ports | :episodes) => @move(:ports, @row(:ports) - 1)
     (:d, :ports | :episodes) => @is_asking = true
@@ -184,8 +190,10 @@ fn Model.type_in_box(edit self, key: Key) {
   match key {
     :escape => return
     :enter => {
+      name = @frame().port_name
       for edit one in @seen {
-        if draft.lines.has(one.line) { (one.is_explained, one.note) = (true, whole) }
+        is_chosen = draft.lines?.has(one.line) else (one.port_name == name and not one.is_explained)
+        if is_chosen { (one.is_explained, one.note) = (true, whole) }
       }
 
       return
@@ -301,6 +309,7 @@ pub fn expect_same(shown: tui.Frame, model: Model) {
   shown_notes = screen.lines().filter(line => line.starts_with("Note:")).map(line => squeezed(line))
   expect shown_notes == note_rows(model.episode())
   if model.draft is some(draft) {
+    expect screen.contains("╭ Explain all ") == (draft.lines is none)
     expect screen.contains("│ {draft.before}{draft.after} ")
     return
   }
