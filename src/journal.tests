@@ -97,6 +97,17 @@ test "a key that changes no frame doesn't make the journal grow" {
   expect Fs.files["j"] == before
 }
 
+// Quadratic work on this many episodes goes over a test's limit of steps.
+test "E explains 100,000 episodes in one save" {
+  lines = List.filled_by(100_000, n => "{n * 6000} eth0 crc\n").join("") + "0 eth1 crc"
+  var first = restart(lines)
+  first.press("Ecable\r")
+  expect first.shows("1 open  100,000 acknowledged") and Fs.files["j"].count(b => b == '\n') == 2
+  _ = take first
+  var second = restart(lines)
+  expect second.shows("1 open  100,000 acknowledged") and second.shows("Note: cable")
+}
+
 // The rest compares many runs with a plain model of README.md's rules. There are few different
 // lines, so that identical frames are common.
 type PortName = a | b

@@ -4,7 +4,7 @@ import server/scenarios {
   HostProcess, becomes_true, main_host, power_loss, read_file, read_file_bytes, set_disk_fault,
   start_command, wait, write_file,
 }
-import ./desk { down, squeezed }
+import ./desk { down, squeezed, up }
 import ./main
 
 const sample: [u8] = embed "../sample.log"
@@ -20,7 +20,7 @@ fn shows(console: HostProcess, text: Str) -> Bool { squeezed(screen(console)).co
 // Returns the state of each of the selected port's episodes.
 fn states(console: HostProcess) -> Text {
   rows = screen(console).lines().filter_map(line => line.split_text("││").get(1))
-  rows.filter(row => row.contains("2027-")).map(row => row.cut(' ').0).join(" ")
+  rows.filter(row => row.contains("-01-")).map(row => row.cut(' ').0).join(" ")
 }
 
 fn start(arguments: Str, piped_input: [u8]? = none) -> HostProcess {
@@ -146,6 +146,98 @@ test "removing a port keeps what's saved about its frames that weren't read" wit
   })
 }
 
+fn expect_port_explained(console: HostProcess) {
+  expect shows(console, "3 open 2 acknowledged") and states(console) == "ack* ack*"
+  expect shows(console, "Episodes of Gi1/0/7") and shows(console, "Note: squashed patch lead")
+}
+
+fn explain_all_of_sample() {
+  console = start("--journal j sample.log")
+  press(console, "Esquashed patch lead\r")
+  expect_port_explained(console)
+
+  // This key help is that of the list of ports.
+  press(console, "E")
+  expect shows(console, "enter episodes") and not shows(console, "Explain all")
+  kill(console)
+}
+
+test "what E did survives a kill and a power cut" with scenarios {
+  with_sample(() => {
+    explain_all_of_sample()
+    if each(false, true) { power_loss() }
+    expect_port_explained(start("--journal j sample.log"))
+  })
+}
+
+// Goes through the selected port's episodes, and returns each one's row of notes.
+fn notes(console: HostProcess) -> List<Text> {
+  count = states(console).words().count()
+  press(console, "\r{up.repeat(count)}")
+  List.filled_by(count, _ => {
+    rows = screen(console).lines().filter(row => row.starts_with("Note:")).map(row => squeezed(row))
+    press(console, down)
+    rows.join("\n")
+  })
+}
+
+test "E leaves the notes that an earlier run gave to acknowledged frames" with scenarios {
+  with_sample(() => {
+    explain_all_of_sample()
+    added = "2027-01-07T10:00:01.000Z Gi1/0/7 crc\n2027-01-07T12:00:00Z Gi1/0/7 crc"
+    write_file("copy.log", concat([sample, added]))
+    var console = start("--journal j copy.log")
+    expect shows(console, "5 open 1 acknowledged") and states(console) == "open* ack* open"
+    press(console, "Enew optic\r")
+    if each(false, true) {
+      quit(console)
+      console = start("--journal j copy.log")
+    }
+
+    expect shows(console, "3 open 3 acknowledged")
+    expect notes(console)
+      == ["Note: squashed patch lead; new optic", "Note: squashed patch lead", "Note: new optic"]
+  })
+}
+
+test "the notes of E and e stay with their frames when the gap changes" with scenarios {
+  with_sample(() => {
+    write_file("backward.log", "2000 eth0 crc\n1000 eth0 crc\n0 eth0 crc\n")
+    narrow = start("--journal j --gap 0 backward.log")
+    press(narrow, "\r{down}eoptic\rEcable\r")
+    quit(narrow)
+
+    wide = start("--journal j --gap 1000 backward.log")
+    expect states(wide) == "ack*" and shows(wide, "2.000s 3 ")
+    expect notes(wide) == ["Note: cable; optic"]
+  })
+}
+
+// The console wrote this before it had E. On Gi1/0/7, the first episode was explained and taken
+// back, and the second was acknowledged. Then Te1/1/1 was removed.
+const earlier_journal = """
+  episodes journal 1
+  00000000000000f8 b1b70dfb g88rPkmb6kdHaTEvMC83pASgOFA7rUKs9FgebGVuPTE1MTggc3JjPTAwOjFiOjQ0OjExOjNhOmI3Q2NyYx14TZfvogEAQEdmcmFtaW5nHeBOl++iAQBYHmxlbj0xNTE4IHNyYz0wMDoxYjo0NDoxMTozYTpiN0NjcmMdBlaX76IBAFgdbGVuPTU5MCBzcmM9MDA6MWI6NDQ6MTE6M2E6YjdDY3JjHSZol++iAQDB2iPBLblFY2FibGU=
+  00000000000000f0 16020028 g88rPkmb6kdHaTEvMC83pASgOFA7rUKs9FgebGVuPTE1MTggc3JjPTAwOjFiOjQ0OjExOjNhOmI3Q2NyYx14TZfvogEAQEdmcmFtaW5nHeBOl++iAQBYHmxlbj0xNTE4IHNyYz0wMDoxYjo0NDoxMTozYTpiN0NjcmMdBlaX76IBAFgdbGVuPTU5MCBzcmM9MDA6MWI6NDQ6MTE6M2E6YjdDY3JjHSZol++iAQDB2iPAzaA=
+  00000000000000b4 93a57ede g88rPkmb6kdHaTEvMC83owSgOFA7rUKs9FgebGVuPTE1MTggc3JjPTAwOjFiOjQ0OjExOjNhOmI3Q2NyYx2MIZvvogEAQEdmcmFtaW5nHQgjm++iAQBYHGxlbj02NCBzcmM9MDA6MWI6NDQ6MTE6M2E6YjdDY3JjHUwgm++iAQDB2iPA5QM=
+  0000000000000078 c621c474 g88rPkmb6kdUZTEvMS8xogSgOFA7rUKs9FBsZW49OTIxNiB2bGFuPTQwRWdpYW50HdAqnu+iAQBQbGVuPTkyMTYgdmxhbj00MEVnaWFudB3KK57vogEAwG/O
+
+  """
+
+test "a journal from before E opens with all of its work, and can be added to" with scenarios {
+  with_sample(() => {
+    write_file("j", earlier_journal)
+    first = start("--journal j sample.log")
+    expect shows(first, "3 open 1 acknowledged 2 ports") and states(first) == "open* ack"
+    expect shows(first, "Note: cable") and shows(first, "Left out 2 removed frames.")
+    press(first, "Eoptic\r")
+    kill(first)
+
+    second = start("--journal j sample.log")
+    expect shows(second, "2 open 2 acknowledged 2 ports") and notes(second) == ["Note: optic", ""]
+  })
+}
+
 fn expect_refused(arguments: Str, reason: Str) {
   console = start_command(arguments, has_terminal: true)
   expect console.wait_for_exit(1s) == 1
@@ -216,6 +308,7 @@ test "whatever fails, what was shown as done stays done, and no action is half d
     steps: List<(Str, Str)> = [
       ("\recable\r", "4 open 1 acknowledged 3 ports 11 frames: ack* open"),
       ("u", "5 open 0 acknowledged 3 ports 11 frames: open* open"),
+      ("Eoptic\r", "3 open 2 acknowledged 3 ports 11 frames: ack* ack*"),
       ("dy", "3 open 0 acknowledged 2 ports 4 frames: open open"),
     ]
 
