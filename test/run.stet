@@ -9,7 +9,7 @@ import tasks
 import extra/tui
 
 // Starts a command on a new terminal, and returns it with the other end of that terminal.
-fn start(command: exec.Command) -> (exec.Child, net.ConnId) {
+pub fn start(command: exec.Command) -> (exec.Child, net.ConnId) {
   options = exec.Start {
     input: :terminal,
     output: :terminal,
@@ -25,7 +25,7 @@ fn start(command: exec.Command) -> (exec.Child, net.ConnId) {
 }
 
 // Runs a command. Each step types some keys, and waits for some text to be on the screen.
-fn play(command: exec.Command, steps: [(Str, Str)]) {
+pub fn play(command: exec.Command, steps: [(Str, Str)]) {
   (child, terminal) = start(command)
   var screen = tui.Pane.new(80, 24, 0)
   for (keys, text) in steps {
@@ -41,7 +41,7 @@ fn play(command: exec.Command, steps: [(Str, Str)]) {
 }
 
 // Plays the program's output on `screen`, which is a terminal emulator, until that shows `text`.
-fn wait_for(terminal: net.Conn, edit screen: tui.Pane, text: Str) {
+pub fn wait_for(terminal: net.Conn, edit screen: tui.Pane, text: Str) {
   while not screen.frame(0).text().contains(text) {
     output = tasks.limit_waits(30s, () => terminal.next()) catch _ { none }
     _ = screen.push(output else panic("it didn't show {text}, but {screen.frame(0).text()}"))
