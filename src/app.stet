@@ -260,6 +260,13 @@ pub fn App.start_draft(edit self) {
 // Starts a note for all of the selected port's open episodes, if it has any. The port has to stay
 // selected until the draft is finished or dropped.
 pub fn App.start_port_draft(edit self) {
+  claim only_looks(old self, self)
+  claim if @port() is some(port) and port.open_count() > 0 {
+    @draft == Draft { subject: :all_open }
+  } else {
+    @draft == old @draft
+  }
+
   port = @port() else return
   if port.open_count() > 0 { @draft = Draft { subject: :all_open } }
 }
@@ -268,6 +275,19 @@ pub fn App.start_port_draft(edit self) {
 pub fn App.finish_draft(edit self) {
   claim if old @draft is some(draft) and draft.subject is :episode(frames) {
     marks_or_refuses(old self, self, frames, :explain(note_from(draft.typed)))
+  }
+
+  claim if old @draft is some(draft)
+      and draft.subject is :all_open
+      and (old self).port() is some(port) {
+    marks_or_refuses(old self, self, port.open_frames(), :explain(note_from(draft.typed)))
+  }
+
+  // Explaining them all leaves no episode open, and never replaces an acknowledged frame's note.
+  claim if (old @draft)?.subject == :all_open and (old self).port() is some(was) {
+    @port() is some(port)
+      and history.keeps_acknowledged_marks(was, port)
+      and (history.has_no_open_episode(port) or is_refused(old self, self))
   }
 
   draft = @draft.take() else return

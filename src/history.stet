@@ -180,6 +180,19 @@ pub spec fn marks_only(was: History, now: History, chosen: [Id<Frame>], change: 
     }
 }
 
+// No frame that was acknowledged has lost that, or has a different note.
+pub spec fn keeps_acknowledged_marks(was: History, now: History) -> Bool {
+  every id: Id<Frame> {
+    if was.frames.has(id) and was.mark_of(id).is_acknowledged {
+      now.frames.has(id) and now.mark_of(id) == was.mark_of(id)
+    }
+  }
+}
+
+pub spec fn has_no_open_episode(port: History) -> Bool {
+  every id in port.timeline.items { port.episodes.at(id).is_acknowledged }
+}
+
 // The rule in SPEC.md's words.
 pub proof fn same_episode_exactly_when_close(port: History, a: Id<Frame>, b: Id<Frame>) {
   require port.frames.has(a) and port.frames.has(b)
@@ -271,6 +284,10 @@ pub fn History.mark_of(self, id: Id<Frame>) -> read Mark {
 
 // Returns the frames that aren't acknowledged, in order of arrival.
 pub fn History.open_frames(self) -> List<Id<Frame>> {
+  claim every id: Id<Frame> {
+    result.has(id) == (@frames.has(id) and not @mark_of(id).is_acknowledged)
+  }
+
   @frames.ids().filter(id => not @mark_of(id).is_acknowledged)
 }
 
@@ -311,6 +328,25 @@ pub fn History.mark(edit self, chosen: [Id<Frame>], change: Change) {
   owners = owners_of(@grouping, chosen)
   change_marks(edit @marks, @frames, chosen, change)
   for id in owners {
+    invariant @grouping.joins(@episodes, @frames)
+    invariant @episodes.values.size == (old @episodes).values.size
+    invariant @acknowledged_count == @episodes.values.count(episode => episode.is_acknowledged)
+    invariant every one: Id<Episode> { @episodes.has(one) == (old @episodes).has(one) }
+    invariant every one in @timeline.items {
+      (before, after) = ((old @episodes).at(one), @episodes.at(one))
+      after.first == before.first and after.last == before.last
+    }
+
+    // Only the episodes that are still to come may disagree with their frames.
+    invariant every one in @timeline.items {
+      _rest.has(one)
+        or @episodes.at(one).is_acknowledged == is_all_acknowledged(@grouping, @frames, @marks, one)
+    }
+
+    invariant every one in @timeline.items {
+      _rest.has(one) or @episodes.at(one).has_note == has_any_note(@grouping, @frames, @marks, one)
+    }
+
     members = @grouping.members_of(id)
     is_acknowledged = members.all(member => @marks[@frames.position_of(member)].is_acknowledged)
     has_note = members.any(member => @marks[@frames.position_of(member)].note is not none)
@@ -322,8 +358,19 @@ pub fn History.mark(edit self, chosen: [Id<Frame>], change: Change) {
 
 // Returns the episodes that these frames are in.
 fn owners_of(grouping: Groups<Episode, Frame>, chosen: [Id<Frame>]) -> Set<Id<Episode>> {
+  claim every member in chosen { grouping.owner_of(member) is some(id) and result.has(id) }
+  claim every id in result {
+    any member in chosen { grouping.owner_of(member) == id }
+  }
+
   var owners = Set<Id<Episode>>(), latest: Id<Episode>? = none
-  for member in chosen {
+  for done, member in chosen {
+    invariant if latest is some(id) { owners.has(id) }
+    invariant every one in chosen[..done] { grouping.owner_of(one) is some(id) and owners.has(id) }
+    invariant every id in owners {
+      any one in chosen { grouping.owner_of(one) == id }
+    }
+
     owner = grouping.owner_of(member) else panic("only this port's frames are chosen")
 
     // This saves a long episode from being looked up for each of its frames.
