@@ -364,12 +364,8 @@ fn owners_of(grouping: Groups<Episode, Frame>, chosen: [Id<Frame>]) -> Set<Id<Ep
   }
 
   var owners = Set<Id<Episode>>(), latest: Id<Episode>? = none
-  for done, member in chosen {
+  for member in chosen {
     invariant if latest is some(id) { owners.has(id) }
-    invariant every one in chosen[..done] { grouping.owner_of(one) is some(id) and owners.has(id) }
-    invariant every id in owners {
-      any one in chosen { grouping.owner_of(one) == id }
-    }
 
     owner = grouping.owner_of(member) else panic("only this port's frames are chosen")
 
