@@ -26,6 +26,7 @@ Each line is one frame, `TIME PORT KIND [DETAIL]`. TIME is RFC 3339, or millisec
 | `a` | Acknowledge the episode, from the list of episodes or of its frames |
 | `e` | Explain it: type a note, and Enter acknowledges the frames that it had at `e` and gives them that note. A blank one clears their notes, and Esc cancels |
 | `u` | Take back the acknowledgement of all of its frames, and leave their notes |
+| `E` | Explain all of the port's open episodes, if it has any, from the list of ports or of episodes: type a note as for `e`, and Enter gives it to each of the port's frames that isn't acknowledged by then, and acknowledges them. The others keep their notes |
 | `d`, then `y` | Remove the port |
 | `q` | Quit |
 
@@ -35,7 +36,7 @@ A key acts on what was drawn. A frame that the screen's counts didn't include ye
 
 A port's name that doesn't fit has its middle cut out, as in `TenGigab…t1/0/11`, so names that differ only in the middle can look alike until one is selected. The selected port's whole name is in the title, or else on a row of its own under the lists, unless it's wider than the screen.
 
-All frames are kept in memory. A million load in about 2 seconds and take about 260 MB, or in about 7 seconds if they're shuffled. Acknowledging an episode of a million frames takes about 25 ms. The list of ports suits up to some tens of thousands: 100,000 take a few seconds to load, and that grows with their square.
+All frames are kept in memory. A million load in about 2 seconds and take about 260 MB, or in about 7 seconds if they're shuffled. Acknowledging an episode of a million frames takes about 25 ms, and `E` on 100,000 episodes about 15 ms, or 30 ms with a journal. The list of ports suits up to some tens of thousands: 100,000 take a few seconds to load, and that grows with their square.
 
 ## The journal
 `--journal JOURNAL` saves acknowledgements, notes and removals in that file, and applies those that are already there. A missing or empty file starts a new journal. Without the option, nothing is saved.
@@ -64,7 +65,8 @@ Episodes and ports (src/history.stet and src/network.stet):
 
 The selection (src/app.stet):
 - While there are any ports, an episode that exists is selected, and arriving frames don't move the selection off it.
-- Acknowledging or taking back changes the selected episode's frames and no others, and leaves their notes. Explaining acknowledges the frames that the episode had when it began, and gives the note to those and no others.
+- Acknowledging or taking back changes the selected episode's frames and no others, and leaves their notes. Explaining an episode acknowledges the frames that it had when that began, and gives the note to those and no others.
+- Explaining all of a port begins only if it has an open episode. It acknowledges the port's frames that aren't acknowledged when it ends, and gives the note to those and no others. That leaves the port with no open episode, and leaves the selection, the other ports and the notes of acknowledged frames as they were.
 - Choosing a port or an episode, and opening, closing or moving among an episode's frames, change no port.
 - Removing takes the selected port and no other. The next port is then selected, or the one before if there's no next.
 - With a journal, each of those actions may be refused instead. It then changes no port, and there's a reason to show.
@@ -89,8 +91,8 @@ Otherwise the proofs stop at the console's state, and say nothing about keys or 
 - **Batches:** that the frames gained from several lines at once are just those of the lines. Their number is proved.
 - **The screen:** which action each key calls, what's drawn, the warnings, the opened episode's list of frames, the order of ports and jumping. src/screen.tests compares the screen with a plain model, while frames arrive between random keys. src/main.tests uses that model to check that keys which race with a live feed act on what was drawn, even on a slow terminal. src/view.tests checks how random names are shortened at random widths. Scrolling, searching and held keys have examples.
 - **Notes:** that the spaces at their ends are dropped, and which are listed for an episode, in what order.
-- **The journal's file:** src/journal_file.tests cuts it short and changes it at every byte, and cuts the power or fails the disk at every write. src/journal.tests compares many runs, with random input, gaps and actions, with a plain model. src/restart.tests runs the whole program on a simulated machine, with kills, power cuts, a bad disk, a second console and the files that are refused.
+- **The journal's file:** src/journal_file.tests cuts it short and changes it at every byte, and cuts the power or fails the disk at every write. src/journal.tests compares many runs, with random input, gaps and actions, with a plain model. src/restart.tests runs the whole program on a simulated machine, with kills, power cuts, a bad disk, a second console, the files that are refused and a journal from before `E`.
 - **The built program:** test/run.stet gives it a million frames, a journal of them all, a real lock, a real pipe, redirected input, a second terminal and the keyboard's names.
-- **Speed:** that a port's frames don't take quadratic time, in four orders of arrival.
+- **Speed:** that a port's frames don't take quadratic time, in four orders of arrival, and nor does `E`. slow/explain_all.stet, which is run by hand, gives a release two seconds for `E` on 100,000 episodes.
 
-The lookups of rows, ports and frames that the screen makes are checked at run time, and so is that the frames being explained are still in the selected episode. A check that fails ends the program.
+The lookups of rows, ports and frames that the screen makes are checked at run time, and so is that the frames being explained are still the selected port's. A check that fails ends the program.
