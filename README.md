@@ -65,34 +65,37 @@ Episodes and ports (src/history.stet and src/network.stet):
 
 The selection (src/app.stet):
 - While there are any ports, an episode that exists is selected, and arriving frames don't move the selection off it.
-- Acknowledging or taking back changes the selected episode's frames and no others, and leaves their notes. Explaining an episode acknowledges the frames that it had when that began, and gives the note to those and no others.
-- Explaining all of a port begins only if it has an open episode. It acknowledges the port's frames that aren't acknowledged when it ends, and gives the note to those and no others. That leaves the port with no open episode, and leaves the selection, the other ports and the notes of acknowledged frames as they were.
+- Acknowledging or taking back changes the selected episode's frames and no others, and leaves their notes.
+- Explaining an episode acknowledges the frames that it had when you began the note, and gives the note to those and no others.
+- Explaining all of a port begins only if it has an open episode. When you finish the note, each of the port's frames that isn't acknowledged gets the note and is acknowledged, so no episode of that port stays open. The selection, the other ports and the notes of frames that were already acknowledged don't change.
 - Choosing a port or an episode, and opening, closing or moving among an episode's frames, change no port.
 - Removing takes the selected port and no other. The next port is then selected, or the one before if there's no next.
-- With a journal, each of those actions may be refused instead. It then changes no port, and there's a reason to show.
+- With a journal, acknowledging, taking back, explaining or removing may be refused instead. It then changes no port, and there's a reason to show. That it's refused only when its save fails is only tested.
+
+Both rules for explaining rely on the same port staying selected while you type. That keys and clicks can't move the selection then is only tested.
 
 The input (src/frame.stet, src/feed.stet and src/app.stet):
 - Each line that reaches the console is kept as a frame, or counted as bad or as left out, unless it's blank or a comment. One with a carriage return in the middle is always counted as bad.
-- Taking in a good line adds its frame to the port that the parser read from it, open and with no note, or else as the journal has it. Taking in any other line, or a frame that the journal has as removed, changes no port.
+- Taking in one good line adds its frame to the port that was read from it. The frame is open and has no note, unless the journal says otherwise. Any other line, or a frame that the journal has as removed, changes no port.
 - Taking in several lines at once loses no port or frame, and changes no earlier frame's acknowledgement or note. An episode that no new frame is near keeps its acknowledgement. Without a journal, the new frames are open and have no note, and so an episode that gains one is open.
 
 The journal (src/ledger.stet, src/journal.stet, src/journal_file.stet and src/app.stet):
 - Replaying a saved action applies it to the frames that it names, and to no others. A frame that none names is open, has no note and isn't left out.
-- Identical frames are numbered in the order that they're read, and each gets what was replayed for its own number.
-- An action that changes any frame isn't done until it has been handed to the file with just those frames, and the file has grown and been synced. That the file gives those actions back, after any crash, is only tested.
+- Of identical frames, the first one read gets what was replayed for the first, the second for the second, and so on.
+- An action that changes any frame isn't done until it has been handed to the file with just those frames, and the file has grown and been synced. That a restart reads every action back and replays it, after any crash, is only tested.
 
 The event loop (src/console.stet):
 - After frames are taken in, no key is handled until a draw has finished, and handling a key takes in no frames. That the draw shows those frames is only tested.
 
-Otherwise the proofs stop at the console's state, and say nothing about keys or drawing. They don't rule out a panic. Those about ports assume that the code which they call returns, and that's proved for `sort_key`, which orders the names.
+Otherwise the proofs stop at the console's state, and say nothing about keys or drawing. They don't rule out that the program crashes or hangs.
 
 ## What's only tested
 - **Reading:** that every line of a file or a pipe reaches the console, which lines are good, and what's read from them.
-- **Batches:** that the frames gained from several lines at once are just those of the lines. Their number is proved.
+- **Batches:** that the frames gained from several lines at once are just those of the lines, each with the acknowledgement and note that the journal has for it. Their number is proved.
 - **The screen:** which action each key calls, what's drawn, the warnings, the opened episode's list of frames, the order of ports and jumping. src/screen.tests compares the screen with a plain model, while frames arrive between random keys. src/main.tests uses that model to check that keys which race with a live feed act on what was drawn, even on a slow terminal. src/view.tests checks how random names are shortened at random widths. Scrolling, searching and held keys have examples.
-- **Notes:** that the spaces at their ends are dropped, and which are listed for an episode, in what order.
+- **Notes:** that a note is the text that you typed, without the spaces at its ends, and which are listed for an episode, in what order.
 - **The journal's file:** src/journal_file.tests cuts it short and changes it at every byte, and cuts the power or fails the disk at every write. src/journal.tests compares many runs, with random input, gaps and actions, with a plain model. src/restart.tests runs the whole program on a simulated machine, with kills, power cuts, a bad disk, a second console, the files that are refused and a journal from before `E`.
 - **The built program:** test/run.stet gives it a million frames, a journal of them all, a real lock, a real pipe, redirected input, a second terminal and the keyboard's names.
 - **Speed:** that a port's frames don't take quadratic time, in four orders of arrival, and nor does `E`. slow/explain_all.stet, which is run by hand, gives a release two seconds for `E` on 100,000 episodes.
 
-The lookups of rows, ports and frames that the screen makes are checked at run time, and so is that the frames being explained are still the selected port's. A check that fails ends the program.
+The lookups of rows, ports and frames that the screen makes are checked at run time. A check that fails ends the program.
