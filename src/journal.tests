@@ -89,6 +89,32 @@ test "a saved frame that arrives late brings its note, which is listed by the fr
   expect second.shows("Note: cable; mine") and second.shows("ack*")
 }
 
+// Returns the state of each of the selected port's episodes.
+fn states(edit desk: Desk) -> Text {
+  rows = desk.render().text().lines().filter_map(line => line.split_text("││").get(1))
+  rows.filter(row => row.contains("1970-")).map(row => row.cut(' ').0).join(" ")
+}
+
+test "an error that arrives while the note of E is typed stays open, also after a restart" {
+  (at, counts, expected) = each(
+    (90_000, "1 open  3 acknowledged", "ack ack* ack* open"),
+    (12_500, "1 open  2 acknowledged", "ack ack* open*"),
+    (500, "1 open  2 acknowledged", "open ack* ack*"),
+    (11_000, "1 open  1 acknowledged", "ack open*"),
+  )
+
+  (earlier, giant) = ("0 eth0 crc\n10000 eth0 crc\n12000 eth0 crc", "{at} eth0 giant")
+  var first = restart(earlier)
+  first.press("\raEcable")
+  first.receive(giant)
+  expect first.shows("4 frames")
+  first.press("\r")
+  expect first.shows(counts) and states(edit first) == expected
+  _ = take first
+  var second = restart("{earlier}\n{giant}")
+  expect second.shows(counts) and states(edit second) == expected
+}
+
 test "a key that changes no frame doesn't make the journal grow" {
   var desk = restart()
   desk.press("\recable\r{down}")

@@ -228,12 +228,11 @@ test "y removes a frame that was drawn while it asked" {
   expect screen.starts_with("0 open 0 acknowledged 0 ports 0 frames")
 }
 
-test "E takes in a frame that was drawn before Enter, and leaves open one that wasn't" {
+test "E leaves open a frame that came after it, whether or not that was drawn before Enter" {
   run_as_written()
-  (is_drawn, counts, state) =
-    each((false, "1 open 2 acknowledged", "open"), (true, "0 open 3 acknowledged", "ack*"))
-  screen = press_around(two_episodes, "Ecable", "60000 eth0 crc\n", "\r", is_drawn)
-  expect screen.starts_with(counts) and screen.contains("{state} 1970-01-01 00:01:00.000")
+  screen = press_around(two_episodes, "Ecable", "60000 eth0 crc\n", "\r", each(false, true))
+  expect screen.starts_with("1 open 2 acknowledged")
+  expect screen.contains("open 1970-01-01 00:01:00.000")
 }
 
 // eth0 gets a frame every millisecond, stamped 0, 1, 2 and so on.

@@ -329,14 +329,14 @@ test "u takes back one of the episodes that E explained" {
   expect desk.shows("2 open  2 acknowledged") and desk.selected().starts_with("open* ")
 }
 
-test "E takes in the port's frames that were drawn while its note was typed, and no later ones" {
-  var desk = Desk.new("0 eth1 crc\n2000 eth1 crc")
+test "E leaves open the frames that come while its note is typed, and later ones" {
+  var desk = Desk.new("0 eth1 crc\n2000 eth1 crc\n5000 eth1 crc")
   desk.press("Ecable")
   desk.receive("1000 eth1 crc\n9000 eth1 crc\n0 eth0 crc")
   desk.press("\r")
-  expect desk.shows("1 open  2 acknowledged") and desk.selected() == "eth1 0 2"
-  desk.receive("9500 eth1 crc")
-  expect desk.selected() == "eth1 1 1"
+  expect desk.shows("3 open  1 acknowledged") and desk.selected() == "eth1 2 1"
+  desk.receive("5500 eth1 crc")
+  expect desk.selected() == "eth1 3 0"
 }
 
 test "E opens no box among frames, with no ports, with no open episode or while d asks" {
