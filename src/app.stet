@@ -298,6 +298,27 @@ pub fn App.finish_draft(edit self) {
   }
 }
 
+// A whole explanation of either kind, with any arrivals while its note is typed. It's only here for
+// its claim: an error that arrives after the choice is left as it came.
+pub fn spares_later_frames(
+  take app: App,
+  is_for_port: Bool,
+  meanwhile: [News],
+  take typed: Text,
+) -> ProofOnly<Bool> {
+  require app.draft is none and app.selection is not none
+  claim result
+
+  name = copy app.selection?.port_name else panic("a port is selected")
+  spec at_choice = app.network.ports[name]
+  if is_for_port { app.start_port_draft() } else { app.start_draft() }
+  app.receive(meanwhile)
+  if edit app.draft is some(draft) { draft.typed = typed }
+  spec at_enter = app.network.ports[name]
+  app.finish_draft()
+  proof_only(history.keeps_marks_of_later_frames(at_choice, at_enter, app.network.ports[name]))
+}
+
 fn note_from(typed: Str) -> Frozen<Text>? {
   note = unicode.trim(typed)
   if note.is_empty() { none } else { Frozen.of(Text(note)) }

@@ -189,6 +189,15 @@ pub spec fn keeps_acknowledged_marks(was: History, now: History) -> Bool {
   }
 }
 
+// Each frame that was gained since `start` has the mark that it had.
+pub spec fn keeps_marks_of_later_frames(start: History, was: History, now: History) -> Bool {
+  every id: Id<Frame> {
+    if was.frames.has(id) and not start.frames.has(id) {
+      now.frames.has(id) and now.mark_of(id) == was.mark_of(id)
+    }
+  }
+}
+
 pub spec fn has_no_open_episode(port: History) -> Bool {
   every id in port.timeline.items { port.episodes.at(id).is_acknowledged }
 }

@@ -232,11 +232,11 @@ fn act(edit app: App, edit model: Model, choice: Choice, step: Step) {
       type_note(edit app, edit model, word, meanwhile)
     }
     :explain_all(_, word, meanwhile) => {
+      chosen = model.open_frames(name)
       app.start_port_draft()
-      expect (app.draft is none) == model.open_frames(name).is_empty()
+      expect (app.draft is none) == chosen.is_empty()
       if app.draft is none { return }
       type_note(edit app, edit model, word, meanwhile)
-      chosen = model.open_frames(name)
     }
     else => {
       app.remove_port()

@@ -35,7 +35,13 @@ pub table Key | typed: Str {
 }
 
 // Random keys alone would seldom open an episode, so `go` takes several at once.
-type Step = arrive(Arrival) | bad_line | press(Key) | go(Route) | jump(PortName)
+type Step =
+  | arrive(Arrival)
+  | bad_line
+  | press(Key)
+  | go(Route)
+  | jump(PortName)
+  | explain(is_for_port: Bool, meanwhile: Arrival)
 
 pub type Route =
   | to_episodes
@@ -67,9 +73,9 @@ data Seen {
   note: Text = "",
 }
 
-// The lines of the frames that `e` is explaining, or none for `E`, and what's been typed on each
-// side of the cursor.
-data Draft { lines: List<Int>?, before: Text = "", after: Text = "" }
+// The lines of the frames that were chosen at `e` or `E`, and what's been typed on each side of the
+// cursor.
+data Draft { lines: List<Int>, is_for_port: Bool = false, before: Text = "", after: Text = "" }
 
 type Place = ports | episodes | frames
 
@@ -175,7 +181,8 @@ pub fn Model.press(edit self, key: Key) {
     }
     (:e, :episodes | :frames) => @draft = Draft { lines: @episode().map(one => one.line) }
     (:capital_e, :ports | :episodes) if not @episodes().all(episode => is_explained(episode)) => {
-      @draft = Draft { lines: none }
+      open = @episodes().flat_map(episode => episode.filter(one => not one.is_explained))
+      @draft = Draft { lines: open.map(one => one.line), is_for_port: true }
     }
     (:n, :ports | :episodes) => @move(:ports, @row(:ports) + 1)
     (:p, :ports | :episodes) => @move(:ports, @row(:ports) - 1)
@@ -190,10 +197,8 @@ fn Model.type_in_box(edit self, key: Key) {
   match key {
     :escape => return
     :enter => {
-      name = @frame().port_name
       for edit one in @seen {
-        is_chosen = draft.lines?.has(one.line) else (one.port_name == name and not one.is_explained)
-        if is_chosen { (one.is_explained, one.note) = (true, whole) }
+        if draft.lines.has(one.line) { (one.is_explained, one.note) = (true, whole) }
       }
 
       return
@@ -309,7 +314,7 @@ pub fn expect_same(shown: tui.Frame, model: Model) {
   shown_notes = screen.lines().filter(line => line.starts_with("Note:")).map(line => squeezed(line))
   expect shown_notes == note_rows(model.episode())
   if model.draft is some(draft) {
-    expect screen.contains("╭ Explain all ") == (draft.lines is none)
+    expect screen.contains("╭ Explain all ") == draft.is_for_port
     expect screen.contains("│ {draft.before}{draft.after} ")
     return
   }
@@ -348,6 +353,12 @@ fn take_step(edit desk: Desk, edit model: Model, step: Step) {
       model.press(key)
     }
     :go(route) => for key in route.keys() { take_step(edit desk, edit model, :press(key)) }
+    :explain(is_for_port, meanwhile) => {
+      start = Step.press(if is_for_port { :capital_e } else { :e })
+      for part in [Step.go(:to_episodes), start, :press(:y), :arrive(meanwhile), :press(:enter)] {
+        take_step(edit desk, edit model, part)
+      }
+    }
     :jump(name) => {
       row = model.ports().find(name) else return
       if model.is_asking or model.draft is not none or model.place is :frames { return }
@@ -365,7 +376,8 @@ test "the screen agrees with a plain model" (capture: Arrivals, steps: Steps) {
   var desk = Desk.new(""), model = Model {}
 
   // It's tall enough that no list scrolls.
-  desk.session.resize((80, 14 + capture.size + steps.count(step => step is :arrive(_))))
+  later_count = steps.count(step => step is :arrive(_) | :explain(_, _))
+  desk.session.resize((80, 14 + capture.size + later_count))
   for arrival in capture { desk.receive(model.arrive(arrival)) }
   expect_same(desk.render(), model)
   for step in steps {
