@@ -1,8 +1,5 @@
 # Notes
 
-## Open questions
-- Should `E` leave out the frames that arrive while its note is typed, as `e` does? It's meant to leave the port with no open episodes, so for now it takes all that were drawn before Enter, as `y` does for a removal.
-
 ## Rules that must always hold
 1. Two consecutive frames of a port are in the same episode exactly when they're at most the quiet gap apart.
 2. Every frame is in exactly one episode, of its own port.
@@ -21,6 +18,7 @@
 15. `E` changes nothing on any other port, and never replaces the note of a frame that's already acknowledged.
 16. `E` takes a second or two at most on a port with 100,000 open episodes, with or without a journal.
 17. The journals that I already have still open, with all of their work.
+18. An error that arrives after I choose what to explain is never acknowledged for me.
 
 ## Other rules
 - A capture is text, with one frame on each line as README.md shows. The program doesn't read pcap.

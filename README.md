@@ -26,7 +26,7 @@ Each line is one frame, `TIME PORT KIND [DETAIL]`. TIME is RFC 3339, or millisec
 | `a` | Acknowledge the episode, from the list of episodes or of its frames |
 | `e` | Explain it: type a note, and Enter acknowledges the frames that it had at `e` and gives them that note. A blank one clears their notes, and Esc cancels |
 | `u` | Take back the acknowledgement of all of its frames, and leave their notes |
-| `E` | Explain all of the port's open episodes, if it has any, from the list of ports or of episodes: type a note as for `e`, and Enter gives it to each of the port's frames that isn't acknowledged by then, and acknowledges them. The others keep their notes |
+| `E` | Explain all of the port's open episodes, if it has any, from the list of ports or of episodes: type a note as for `e`, and Enter gives it to each frame that the port had at `E` and that wasn't acknowledged, and acknowledges them. The others keep their notes, and one that arrives while you type is left as it came |
 | `d`, then `y` | Remove the port |
 | `q` | Quit |
 
@@ -67,12 +67,13 @@ The selection (src/app.stet):
 - While there are any ports, an episode that exists is selected, and arriving frames don't move the selection off it.
 - Acknowledging or taking back changes the selected episode's frames and no others, and leaves their notes.
 - Explaining an episode acknowledges the frames that it had when you began the note, and gives the note to those and no others.
-- Explaining all of a port begins only if it has an open episode. When you finish the note, each of the port's frames that isn't acknowledged gets the note and is acknowledged, so no episode of that port stays open. The selection, the other ports and the notes of frames that were already acknowledged don't change.
+- Explaining all of a port begins only if it has an open episode. Each of the port's frames that wasn't acknowledged when you began the note gets the note and is acknowledged, so an episode stays open only if it has a frame that arrived since. The selection, the other ports and the notes of frames that were already acknowledged don't change.
+- A frame that arrives while you type either kind of note is left as it came.
 - Choosing a port or an episode, and opening, closing or moving among an episode's frames, change no port.
 - Removing takes the selected port and no other. The next port is then selected, or the one before if there's no next.
 - With a journal, acknowledging, taking back, explaining or removing may be refused instead. It then changes no port, and there's a reason to show. That it's refused only when its save fails is only tested.
 
-Both rules for explaining rely on the same port staying selected while you type. That keys and clicks can't move the selection then is only tested.
+The rules for explaining rely on the same port staying selected while you type. That keys and clicks can't move the selection then is only tested.
 
 The input (src/frame.stet, src/feed.stet and src/app.stet):
 - Each line that reaches the console is kept as a frame, or counted as bad or as left out, unless it's blank or a comment. One with a carriage return in the middle is always counted as bad.

@@ -19,13 +19,11 @@ import ./notes { Notes }
 // episode after new frames have added others or joined it to its neighbor.
 pub data Selection { port_name: Text, at: Millis }
 
-// Which of the selected port's frames a note is for.
-pub type Subject =
-  | episode(frames: List<Id<Frame>>)  // those that the selected episode had when the note was begun
-  | all_open                          // those that aren't acknowledged when it's finished
+// A note is for the selected episode's frames, or for the port's that aren't acknowledged.
+pub type Subject = episode | all_open
 
-// A note that's being typed.
-pub data Draft { subject: Subject, typed: Text = "" }
+// A note that's being typed, and the selected port's frames that were chosen when it was begun.
+pub data Draft { subject: Subject, frames: List<Id<Frame>>, typed: Text = "" }
 
 pub type App {
   pub readonly network: Network,
@@ -58,7 +56,7 @@ pub fn App.new(gap: QuietGap, take journal: Journal? = none) -> App {
 }
 
 pub fn App.receive(edit self, batch: [News]) {
-  // Arrivals don't move the selection, or join the frames of an episode that's being explained.
+  // Arrivals don't move the selection, or join the frames that are being explained.
   claim old @selection is none or @selection == old @selection
   claim @draft == old @draft
 
@@ -251,10 +249,10 @@ fn App.mark(edit self, chosen: [Id<Frame>], change: Change) {
 pub fn App.start_draft(edit self) {
   claim only_looks(old self, self)
   claim if @port() is some(port) {
-    @draft == Draft { subject: :episode(port.members(@episode_row())) }
+    @draft == Draft { subject: :episode, frames: port.members(@episode_row()) }
   }
 
-  @draft = Draft { subject: :episode(@episode_frames()) }
+  @draft = Draft { subject: :episode, frames: @episode_frames() }
 }
 
 // Starts a note for all of the selected port's open episodes, if it has any. The port has to stay
@@ -262,44 +260,33 @@ pub fn App.start_draft(edit self) {
 pub fn App.start_port_draft(edit self) {
   claim only_looks(old self, self)
   claim if @port() is some(port) and port.open_count() > 0 {
-    @draft == Draft { subject: :all_open }
+    @draft == Draft { subject: :all_open, frames: port.open_frames() }
   } else {
     @draft == old @draft
   }
 
   port = @port() else return
-  if port.open_count() > 0 { @draft = Draft { subject: :all_open } }
+  if port.open_count() > 0 {
+    @draft = Draft { subject: :all_open, frames: port.open_frames() }
+  }
 }
 
 // Acknowledges the draft's frames, and gives them its note.
 pub fn App.finish_draft(edit self) {
-  claim if old @draft is some(draft) and draft.subject is :episode(frames) {
-    marks_or_refuses(old self, self, frames, :explain(note_from(draft.typed)))
-  }
-
-  claim if old @draft is some(draft)
-      and draft.subject is :all_open
-      and (old self).port() is some(port) {
-    marks_or_refuses(old self, self, port.open_frames(), :explain(note_from(draft.typed)))
-  }
-
-  // Explaining them all leaves no episode open, and never replaces an acknowledged frame's note.
-  claim if (old @draft)?.subject == :all_open and (old self).port() is some(was) {
-    @port() is some(port)
-      and history.keeps_acknowledged_marks(was, port)
-      and (history.has_no_open_episode(port) or is_refused(old self, self))
+  claim if old @draft is some(draft) {
+    marks_or_refuses(old self, self, draft.frames, :explain(note_from(draft.typed)))
+  } else {
+    only_looks(old self, self)
   }
 
   draft = @draft.take() else return
-  change = Change.explain(note_from(draft.typed))
-  match draft.subject {
-    :episode(frames) => @mark(frames, change)
-    :all_open => @mark(@port()?.open_frames() else return, change)
-  }
+  @mark(draft.frames, :explain(note_from(draft.typed)))
 }
 
-// A whole explanation of either kind, with any arrivals while its note is typed. It's only here for
-// its claim: an error that arrives after the choice is left as it came.
+// These two go through a whole explanation, with any arrivals while its note is typed. They're only
+// here for their claims, which are about what the steps do together.
+
+// An error that arrives after the choice is left as it came, whatever is being explained.
 pub fn spares_later_frames(
   take app: App,
   is_for_port: Bool,
@@ -315,8 +302,48 @@ pub fn spares_later_frames(
   app.receive(meanwhile)
   if edit app.draft is some(draft) { draft.typed = typed }
   spec at_enter = app.network.ports[name]
+  prove history.only_gains(at_choice, at_enter)
+  prove if app.draft is some(draft) {
+    every id in draft.frames { at_choice.frames.has(id) }
+  }
+
   app.finish_draft()
   proof_only(history.keeps_marks_of_later_frames(at_choice, at_enter, app.network.ports[name]))
+}
+
+// Explaining all of a port never replaces an acknowledged frame's note. Unless it's refused, it
+// leaves an episode open only for a frame that arrived after the choice.
+pub fn explains_earlier_frames(
+  take app: App,
+  meanwhile: [News],
+  take typed: Text,
+) -> ProofOnly<Bool> {
+  require app.draft is none and app.port() is some(port) and port.open_count() > 0
+  claim result
+
+  name = copy app.selection?.port_name else panic("a port is selected")
+  spec at_choice = app.network.ports[name]
+  app.start_port_draft()
+  app.receive(meanwhile)
+  if edit app.draft is some(draft) { draft.typed = typed }
+  spec at_enter = app
+  prove history.only_gains(at_choice, app.network.ports[name])
+  prove app.draft is some(draft) and every id: Id<Frame> {
+    draft.frames.has(id)
+      == (at_choice.frames.has(id) and not app.network.ports[name].mark_of(id).is_acknowledged)
+  }
+
+  app.finish_draft()
+  spec done = app.network.ports[name]
+  prove history.keeps_acknowledged_marks(at_enter.network.ports[name], done)
+  prove is_refused(at_enter, app) or every id: Id<Frame> {
+    if at_choice.frames.has(id) { done.frames.has(id) and done.mark_of(id).is_acknowledged }
+  }
+
+  proof_only(
+    history.keeps_acknowledged_marks(at_enter.network.ports[name], done)
+      and (history.is_open_only_for_later_frames(at_choice, done) or is_refused(at_enter, app))
+  )
 }
 
 fn note_from(typed: Str) -> Frozen<Text>? {

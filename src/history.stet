@@ -116,6 +116,7 @@ pub spec fn adds_only(was: History, now: History, added: Frame, mark: Mark) -> B
   now.gap == was.gap
     and now.frames.values == was.frames.values + [added]
     and now.marks == was.marks + [mark]
+    and keeps_ids(was.frames, now.frames)
     and (mark.is_acknowledged or reopens_for_new_frames(was, now))
     and keeps_distant_episodes(was, now, added.at)
 }
@@ -127,10 +128,18 @@ pub spec fn only_gains(was: History, now: History) -> Bool {
     and kept <= frames.size
     and frames[..kept] == was.frames.values
     and now.marks[..kept] == was.marks
+    and keeps_ids(was.frames, now.frames)
     and every id in was.timeline.items {
       is_untouched(was, now, id)
         or any new in kept..frames.size { is_near(was.episodes.at(id), frames[new].at, was.gap) }
     }
+}
+
+// A frame that was chosen by its id is still the one that has that id.
+spec fn keeps_ids(was: IdMap<Frame>, now: IdMap<Frame>) -> Bool {
+  every id: Id<Frame> {
+    if was.has(id) { now.has(id) and now.position_of(id) == was.position_of(id) }
+  }
 }
 
 // The frames from this one on, in order of arrival, are open and have no note.
@@ -198,8 +207,13 @@ pub spec fn keeps_marks_of_later_frames(start: History, was: History, now: Histo
   }
 }
 
-pub spec fn has_no_open_episode(port: History) -> Bool {
-  every id in port.timeline.items { port.episodes.at(id).is_acknowledged }
+// Each episode that's open has a frame that was gained since `start`.
+pub spec fn is_open_only_for_later_frames(start: History, now: History) -> Bool {
+  every id in now.timeline.items {
+    now.episodes.at(id).is_acknowledged or any member: Id<Frame> {
+      now.grouping.owner_of(member) == id and not start.frames.has(member)
+    }
+  }
 }
 
 // The rule in SPEC.md's words.

@@ -284,7 +284,7 @@ fn jump_dialog(edit app: App) {
 
 fn explain_dialog(edit app: App) {
   title = match app.draft?.subject else return {
-    :episode(_) => "Explain"
+    :episode => "Explain"
     :all_open => "Explain all"
   }
 
