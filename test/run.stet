@@ -33,6 +33,10 @@ pub fn play(command: exec.Command, steps: [(Str, Str)]) {
     wait_for(terminal, edit screen, text)
   }
 
+  quit(child, terminal)
+}
+
+pub fn quit(child: exec.Child, terminal: net.Conn) {
   terminal.add("q".bytes)
 
   // Read to the end, since it can't end while the terminal's buffer is full.
@@ -46,6 +50,13 @@ pub fn wait_for(terminal: net.Conn, edit screen: tui.Pane, text: Str) {
     output = tasks.limit_waits(30s, () => terminal.next()) catch _ { none }
     _ = screen.push(output else panic("it didn't show {text}, but {screen.frame(0).text()}"))
   }
+}
+
+// Runs a shell line, which has to succeed.
+pub fn shell(line: Str) {
+  io.save("line.sh", line)
+  ran = exec.run("sh line.sh", timeout: 60s)
+  if ran.output_if_ok() is none { panic("{line} failed") }
 }
 
 // Runs a shell line that names the keyboard as the capture. It has to be refused before the screen
