@@ -3,6 +3,7 @@
 import exec
 import io
 import net
+import random
 import extra/tui
 import ./run { play, quit, shell, start, wait_for }
 
@@ -11,9 +12,9 @@ const sample: [u8] = embed "../sample.log"
 // A console that's reading the named pipe p.
 data Watcher { child: exec.Child, terminal: net.ConnId, screen: tui.Pane }
 
-fn Watcher.new(arguments: Str = "p") -> Watcher {
+fn Watcher.new() -> Watcher {
   shell("rm -f p; mkfifo p")
-  io.save("watch.sh", "echo $$ > pid; exec \"$PROGRAM\" {arguments}")
+  io.save("watch.sh", `echo $$ > pid; exec "$PROGRAM" p`)
   (child, terminal) = start("sh watch.sh")
   Watcher { child, terminal, screen: tui.Pane.new(80, 24, 0) }
 }
@@ -48,6 +49,52 @@ fn try_writers_in_turn() {
   quit(watcher.child, watcher.terminal)
 }
 
+// Each of these writes lines that `$1` begins to the pipe `$2`. None leaves it open.
+table Writing | lines: Int | script: Str {
+  one         | 1          | `echo $1 > $2`
+  nothing     | 0          | `: > $2`
+  several     | 20         | `for n in $(seq 20); do echo $1 $n > $2; done`
+  crlf        | 2          | `printf '%s\r\n' "$1" "$1" > $2`
+  in_pieces   | 1          | `{ printf "$1"; sleep 0.01; echo " more"; } > $2`
+  overlapping | 3          | `{ echo $1; echo $1 > $2; sleep 0.01; echo $1; } > $2`
+  at_once     | 40         | `for n in $(seq 40); do echo $1 > $2 & done; wait`
+  past_buffer | 1000       | `yes $1 $(seq 30) | head -n 1000 > $2`
+}
+
+// A round's writers follow one another at once, so only its last may leave out the line feed.
+fn try_random_writers(seed: Int) {
+  var watcher = Watcher.new(), rng = random.new(seed), count = 0, name: Text = "p"
+  shell("printf '\\357\\273\\277# A byte-order mark.\\n' > p")
+  for round in 0..200 {
+    // Whatever happens to its name, it's the same pipe.
+    if round >= 150 and rng.below(5) == 0 {
+      leftover = rng.choice([":", "mkfifo {name}", "echo 0 other crc > {name}"]) else ":"
+      shell("mv {name} p{round}; {leftover}")
+      name = "p{round}"
+    }
+
+    var script = "set '0 eth{round} crc' {name}"
+    for _ in 0..rng.below(4) {
+      writing = rng.choice(Writing.all) else panic("there are none")
+      script.add("; {writing.script}")
+      count += writing.lines
+    }
+
+    // This is timed to come just as the console finds the end of the one before it.
+    pause = "n=0; while [ $n -lt {rng.below(100)} ]; do n=$((n + 1)); done"
+    ending = if rng.below(4) == 0 { "\\n" } else { "" }
+    count += 2
+    watcher.after(
+      "{script}; echo $1 > $2; {pause}; printf \"$1{ending}\" > $2",
+      " {count.with_commas()} frames  gap 5000ms  live",
+    )
+  }
+
+  watcher.after("echo bad > {name}", "Skipped 1 bad line. Line {count + 2}:")
+  expect_idle()
+  quit(watcher.child, watcher.terminal)
+}
+
 fn try_pipes_that_end() {
   io.save("sample.log", sample)
   shell("rm -f p; mkfifo p")
@@ -65,5 +112,6 @@ fn try_pipes_that_end() {
 
 fn main() {
   try_pipes_that_end()
+  try_random_writers(1)
   try_writers_in_turn()
 }
