@@ -19,6 +19,7 @@
 16. `E` takes a second or two at most on a port with 100,000 open episodes, with or without a journal.
 17. The journals that I already have still open, with all of their work.
 18. An error that arrives after I choose what to explain is never acknowledged for me.
+19. Every line written to a named pipe that I gave as FILE is taken in, whichever writer sent it.
 
 ## Other rules
 - A capture is text, with one frame on each line as README.md shows. The program doesn't read pcap.
@@ -42,5 +43,6 @@
 - The selection stays on its port, episode and frame as others arrive. Choosing a port selects its first open episode, or its first episode if none is open.
 - The selected frame's kind and detail get up to four rows under the list, and the rest isn't shown.
 - `n`, `p`, `/`, `d` and `E` don't work while an episode's frames are shown.
+- A named pipe's line numbers run on from one writer to the next.
 - A file is read up to the size that it had at the start. The header says `live` until the input ends, and then `ended` or `failed`, and the screen stays up.
 - The exit code is 0 after `q`, 130 after Ctrl-C, 1 if the input couldn't be read, the journal is refused or there's no terminal, and 2 for a wrong command line, which includes naming the keyboard as FILE.

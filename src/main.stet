@@ -14,6 +14,7 @@ import ./feed { News }
 import ./history { QuietGap }
 import ./journal { Journal }
 import ./journal_file { Refusal }
+import ./named_pipe
 
 // Shows each port's line errors as episodes. It reads FILE, or else a live feed on standard input.
 // Each line is a frame: TIME PORT KIND [DETAIL].
@@ -35,9 +36,9 @@ const max_unread_lines = 20_000
 
 // Passes on each line, and then how the input ended. If reading failed, returns why. It only
 // returns once it's canceled, since the screen stays up after the input has ended.
-fn read_input(edit reader: io.Reader) -> io.Error? {
+fn read_input(pass_on: fn() fails io.Error) -> io.Error? {
   var failure: io.Error? = none
-  pass_on_lines(edit reader) catch e { failure = e }
+  pass_on() catch e { failure = e }
   if tasks.is_canceled() { return none }
 
   _ = queue.put(inbox, if failure is some(e) { :failed("{e}") } else { :ended })
@@ -83,18 +84,25 @@ fn run(capture: Path?, gap: QuietGap, journal_path: Path?) -> ui.Ending {
   with Inbox = Queue<News>.new(max_unread_lines) {
     if capture is some(path) {
       // The capture comes first, so that a new journal can't take the place of a missing one.
-      var reader = io.reader(path)
+      var file = io.open(path), reader = file.reader()
       journal = open_journal(journal_path, capture)
 
       // Standard input may be redirected even so. The path may name it, so that's opened first.
       if not Terminal.is_terminal(:input) { _ = terminal.take_over_input() }
-      run_on_screen(gap, journal, () => read_input(edit reader))
+      run_on_screen(gap, journal, () => read_input(() => {
+        // By now /dev/stdin is the keyboard, so standard input ends even if its pipe has a name.
+        if named_pipe.is_at(path) {
+          named_pipe.each_line(path, edit file, line => { _ = queue.put(inbox, :line(line)) })
+        } else {
+          pass_on_lines(edit reader)
+        }
+      }))
     } else {
       journal = open_journal(journal_path, capture)
       piped = terminal.take_over_input()
       run_on_screen(gap, journal, () => with Stdin = piped {
         var reader = io.stdin()
-        read_input(edit reader)
+        read_input(() => pass_on_lines(edit reader))
       })
     }
   }
