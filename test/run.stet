@@ -59,7 +59,7 @@ pub fn shell(line: Str) {
   if ran.output_if_ok() is none { panic("{line} failed") }
 }
 
-// Runs a shell line that names the keyboard as the capture. It has to be refused before the screen
+// Runs a shell line that names a device as the capture. It has to be refused before the screen
 // opens, and leave the terminal's modes alone.
 fn expect_refused(line: Str) {
   io.save("refused.sh", "was=$(stty -g)\n{line}\necho \"exit $?\"\n[ \"$(stty -g)\" = \"$was\" ]")
@@ -103,18 +103,18 @@ fn try_names_of_keyboard() {
   }
 }
 
-// Another terminal, such as a serial line, is a feed like any other.
+// Another terminal stands for a serial line, with its default settings.
 fn try_another_terminal() {
   io.save("serial.sh", "ln -s $(tty) serial; echo ready; exec sleep 60")
   (child, serial) = start("sh serial.sh")
   var screen = tui.Pane.new(80, 24, 0)
   wait_for(serial, edit screen, "ready")
-  for line in [`"$PROGRAM" serial`, `echo | "$PROGRAM" serial`] {
-    serial.add("0 eth0 crc\n".bytes)
-    io.save("named.sh", line)
-    play("sh named.sh", [("", "1 frame  gap 5000ms  live"), ("\r\r", "Episode of eth0")])
+  serial.add("waiting\n".bytes)
+  for name in ["$(readlink serial)", "serial", "/dev/null"] {
+    for feed in ["", "echo |"] { expect_refused("{feed} \"$PROGRAM\" --journal unmade {name}") }
   }
 
+  shell(`[ ! -e unmade ] && [ "$(head -n 1 serial)" = waiting ]`)
   _ = exec.stop(child, :term, 1s)
 }
 
