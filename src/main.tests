@@ -1,5 +1,6 @@
 // These tests run the real main on a fake terminal. Time is simulated, so waiting takes no time.
 import exec { FakeExec, FakeStreams, Script, Scripts }
+import file_details
 import sockets { FakeSignals }
 import system { FakeDisk, FakeEnv, FakeLog, FakeStdin, FakeStdout }
 import unix { FakeTerminal }
@@ -18,7 +19,7 @@ fn disk_with_capture() -> FakeDisk {
 with Env = FakeEnv { vars: Map(), arguments: ["errors.log"] },
   Exec, Scripts = FakeExec.new(),
   Net = FakeStreams.new(),
-  Fs, Disk, FileInfo = disk_with_capture(),
+  Fs, Disk, FileInfo, FileControl = disk_with_capture(),
   Log = FakeLog.new(),
   Signals = FakeSignals.new(),
   Stdin = FakeStdin { input: [], stays_open: true },
@@ -390,4 +391,17 @@ test "input that can't be read is reported on the screen and at the end" {
 test "it doesn't read frames from the keyboard" {
   Env.arguments.clear()
   expect main() == 2
+}
+
+test "every kind of device is refused before anything is opened, and no other kind of file is" {
+  run_as_written()
+  kind = each(system.FileKind.all)
+  found = file_details.metadata("errors.log", true) else panic("it's missing")
+  FileInfo.stat.answer_next(:ok(unix.Metadata { ..found, kind }))
+  Env.arguments.append(each([], ["--journal", "j"]))
+  Stdin.after(1s, "q")
+  is_device = kind is :char_device | :block_device
+  expect main() == if is_device { 2 } else { 0 }
+  expect Disk.open.calls.is_empty() == is_device
+  expect Log.lines.any(line => line.contains("pipe a feed in")) == is_device
 }

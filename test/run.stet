@@ -111,7 +111,9 @@ fn try_another_terminal() {
   wait_for(serial, edit screen, "ready")
   serial.add("waiting\n".bytes)
   for name in ["$(readlink serial)", "serial", "/dev/null"] {
-    for feed in ["", "echo |"] { expect_refused("{feed} \"$PROGRAM\" --journal unmade {name}") }
+    for feed in ["", "echo |"] {
+      expect_refused("{feed} \"$PROGRAM\" --journal unmade {name}")
+    }
   }
 
   shell(`[ ! -e unmade ] && [ "$(head -n 1 serial)" = waiting ]`)
