@@ -45,4 +45,4 @@
 - `n`, `p`, `/`, `d` and `E` don't work while an episode's frames are shown.
 - A named pipe's line numbers run on from one writer to the next.
 - A file is read up to the size that it had at the start. The header says `live` until the input ends, and then `ended` or `failed`, and the screen stays up.
-- The exit code is 0 after `q`, 130 after Ctrl-C, 1 if the input couldn't be read, the journal is refused or there's no terminal, and 2 for a wrong command line, which includes naming the keyboard as FILE.
+- The exit code is 0 after `q`, 130 after Ctrl-C, 1 if the input couldn't be read, the journal is refused or there's no terminal, and 2 for a wrong command line, which includes naming a device as FILE.

@@ -7,13 +7,21 @@ Build it with `stet release`, and run it on a capture file or a live feed:
     tail -n +1 -F sample.log | out/main --gap 500
     out/main --journal work.journal sample.log
 
-`--gap` is in milliseconds, and is 5000 unless you give it. Another terminal, such as a serial line, works as the file too.
+`--gap` is in milliseconds, and is 5000 unless you give it.
 
 A named pipe that's given as the file is read from each writer in turn, and stays `live` until you quit. Standard input ends when its writer closes, even as `/dev/stdin`, and so does a pipe with no name, such as bash's `<(…)`. A named pipe has two limits:
 - A writer's last line counts even without a line feed. But if the next writer opens the pipe before the console has read to the end, that line runs into the next one's first.
 - The console keeps to the pipe that it opened, even if that's moved or removed. A new pipe that's made under the same name isn't read, so its writers wait.
 
-The console's own terminal is refused as the file, since reading it would swallow your keys. The rule is that the file can't be `/dev/tty`, or the terminal that standard input or output is on, by any link to them. A separate device that leads to the same keyboard, such as `/dev/console` or `/dev/tty0`, isn't recognized.
+Any device is refused as the file, by any link to it, and so is a terminal as the feed on standard input. To read a serial line, set it up and pipe it in, with its own name and speed in place of these. Without `raw -echo`, a byte of noise can wipe out a frame or end the feed, and all that's received is sent back.
+
+    stty -F /dev/ttyUSB0 9600 raw -echo
+    cat /dev/ttyUSB0 | out/main
+
+If the sender's lines end in a carriage return alone, add `icrnl`, which turns each into a line feed:
+
+    stty -F /dev/ttyUSB0 9600 raw -echo icrnl
+    cat /dev/ttyUSB0 | out/main
 
 Each line is one frame, `TIME PORT KIND [DETAIL]`. TIME is RFC 3339, or milliseconds since 1970. Blank lines and those that start with `#` are ignored.
 
@@ -100,7 +108,7 @@ Otherwise the proofs stop at the console's state, and say nothing about keys or 
 - **The screen:** which action each key calls, what's drawn, the warnings, the opened episode's list of frames, the order of ports and jumping. src/screen.tests compares the screen with a plain model, while frames arrive between random keys. src/main.tests uses that model to check that keys which race with a live feed act on what was drawn, even on a slow terminal. src/view.tests checks how random names are shortened at random widths. Scrolling, searching and held keys have examples.
 - **Notes:** that a note is the text that you typed, without the spaces at its ends, and which are listed for an episode, in what order.
 - **The journal's file:** src/journal_file.tests cuts it short and changes it at every byte, and cuts the power or fails the disk at every write. src/journal.tests compares many runs, with random input, gaps and actions, with a plain model. src/restart.tests runs the whole program on a simulated machine, with kills, power cuts, a bad disk, a second console, the files that are refused and a journal from before `E`.
-- **The built program:** test/run.stet gives it a million frames, a journal of them all, a real lock, a real pipe, redirected input, a second terminal and the keyboard's names. test/pipes.stet gives it a named pipe with random writers, and the pipes that end.
+- **The built program:** test/run.stet gives it a million frames, a journal of them all, a real lock, a real pipe, redirected input, the devices that are refused, and the commands above for a serial line, on a pseudo-terminal. test/pipes.stet gives it a named pipe with random writers, and the pipes that end.
 - **Speed:** that a port's frames don't take quadratic time, in four orders of arrival, and nor does `E`. slow/explain_all.stet, which is run by hand, gives a release two seconds for `E` on 100,000 episodes.
 
 The lookups of rows, ports and frames that the screen makes are checked at run time. A check that fails ends the program.

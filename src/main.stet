@@ -108,24 +108,24 @@ fn run(capture: Path?, gap: QuietGap, journal_path: Path?) -> ui.Ending {
   }
 }
 
-// Returns true if reading this capture, or else standard input, would take the console's keys.
-// They come from standard input if that's a terminal, and otherwise from /dev/tty. That's a device
-// of its own, so the terminal that it stands for is taken to be the one with the screen.
-fn is_keyboard(capture: Path?) -> Bool {
-  (has_keys, has_screen) = (Terminal.is_terminal(:input), Terminal.is_terminal(:output))
-  path = capture else return has_keys
-  (has_keys and io.is_same_file(path, "/dev/stdin"))
-    or (has_screen and io.is_same_file(path, "/dev/stdout"))
-    or ((has_keys or has_screen) and io.is_same_file(path, "/dev/tty"))
+// Says why the input isn't to be read, if it isn't. Reading the keyboard would take the console's
+// keys, and only its owner knows how another device has to be set so as not to lose or echo bytes.
+fn objection_to(capture: Path?) -> LogLine? {
+  advice: LogLine = "name a capture FILE, or pipe a feed in"
+  match capture {
+    none if Terminal.is_terminal(:input) => advice
+    some(path) if io.stat(path)?.kind is some(:char_device | :block_device) => {
+      "a device can't be read as FILE: {advice}"
+    }
+    else => none
+  }
 }
 
 fn main() -> u8 {
   options = cli.read<Options>("episodes") catch e { return cli.report(e) }
   capture = options.file?.path()
-  is_refused = is_keyboard(capture) catch e { return io.report(1, "episodes: {e}") }
-  if is_refused {
-    return cli.report(cli.invalid("episodes", "name a capture FILE, or pipe a feed in"))
-  }
+  objection = objection_to(capture) catch e { return io.report(1, "episodes: {e}") }
+  if objection is some(reason) { return cli.report(cli.invalid("episodes", reason)) }
 
   ending = run(capture, options.gap, options.journal?.path()) catch e {
     return match e {

@@ -1,6 +1,6 @@
 // Types into the built program, PROGRAM, on a terminal of its own, and checks what it draws. It
 // covers what the fakes can't: a million frames, with a journal too, a real lock, a real pipe
-// beside a real keyboard, and that keyboard's names.
+// beside a real keyboard, that keyboard's names and a serial line.
 import exec
 import io
 import net
@@ -103,12 +103,17 @@ fn try_names_of_keyboard() {
   }
 }
 
-// Another terminal stands for a serial line, with its default settings.
-fn try_another_terminal() {
-  io.save("serial.sh", "ln -s $(tty) serial; echo ready; exec sleep 60")
+// Another terminal stands for a serial line, with its default settings. `serial` is a link to it.
+fn start_serial_line() -> (exec.Child, net.ConnId) {
+  io.save("serial.sh", "ln -sf $(tty) serial; printf ready; exec sleep 60")
   (child, serial) = start("sh serial.sh")
   var screen = tui.Pane.new(80, 24, 0)
   wait_for(serial, edit screen, "ready")
+  (child, serial)
+}
+
+fn try_other_devices() {
+  (child, serial) = start_serial_line()
   serial.add("waiting\n".bytes)
   for name in ["$(readlink serial)", "serial", "/dev/null"] {
     for feed in ["", "echo |"] {
@@ -117,6 +122,33 @@ fn try_another_terminal() {
   }
 
   shell(`[ ! -e unmade ] && [ "$(head -n 1 serial)" = waiting ]`)
+  _ = exec.stop(child, :term, 1s)
+}
+
+const readme: [u8] = embed "../README.md"
+
+// Follows README.md's first or second pair of commands for a serial line.
+fn try_serial_line(pair: Size, line_ending: Str) {
+  (holder, serial) = start_serial_line()
+  given = readme.utf8_lossy().replace("out/main", `"$PROGRAM"`)
+  commands = given.lines().filter(line => line.contains("/dev/ttyUSB0"))
+  io.save("piped.sh", commands[2 * pair..2 * pair + 2].join("\n").replace("/dev/ttyUSB0", "serial"))
+  (child, terminal) = start("sh piped.sh")
+  var screen = tui.Pane.new(80, 24, 0)
+  wait_for(terminal, edit screen, "live")
+  for line in ["1000 eth0 crc", "2000 eth1 crc \x15", "3000 eth2 crc"] {
+    serial.add("{line}{line_ending}".bytes)
+  }
+
+  wait_for(terminal, edit screen, "3 ports  3 frames  gap 5000ms  live")
+
+  // No other byte is taken for a key either.
+  noise = List.filled_by(128, byte => u8(byte)).filter(byte => byte is not '\r' | '\n')
+  for byte in noise { serial.add("4000 eth3 crc {Char(byte)}{line_ending}".bytes) }
+  wait_for(terminal, edit screen, "4 ports  129 frames  gap 5000ms  live")
+  sent_back = tasks.limit_waits(200ms, () => serial.next()) catch _ { none }
+  if sent_back is not none { panic("something was sent back") }
+  _ = exec.stop(holder, :term, 1s)
   _ = exec.stop(child, :term, 1s)
 }
 
@@ -182,5 +214,7 @@ fn main() {
   }
 
   try_names_of_keyboard()
-  try_another_terminal()
+  try_other_devices()
+  try_serial_line(0, "\r\n")
+  try_serial_line(1, "\r")
 }
