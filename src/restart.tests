@@ -279,6 +279,62 @@ test "a second console is refused until the first has gone" with scenarios {
   })
 }
 
+// Explains all of the sample's first port, and leaves the console running.
+fn start_explained(journal: Str, note: Str) -> HostProcess {
+  console = start("--journal {journal} sample.log")
+  press(console, "E{note}\r")
+  console
+}
+
+fn contents(name: Str) -> List<u8> { read_file_bytes(name) else panic("it's missing") }
+
+// Keeps the file and changes what's in it, as `cp` does.
+fn write_over(name: Str, bytes: [u8]) {
+  expect bytes.size == contents(name).size
+  main_host().edit_disk(disk => disk.write_file(name, bytes))
+}
+
+fn expect_not_saved(console: HostProcess) {
+  left = contents("j")
+  press(console, "nEpatch\r")
+  expect shows(console, "Not saved:") and shows(console, "3 open 2 acknowledged")
+  expect contents("j") == left
+}
+
+test "nothing is saved once another journal of the same size is copied over it" with scenarios {
+  with_sample(() => {
+    quit(start_explained("k", "optic"))
+    first = start_explained("j", "cable")
+    write_over("j", contents("k"))
+    expect_not_saved(first)
+    quit(first)
+
+    second = start("--journal j sample.log")
+    expect shows(second, "3 open 2 acknowledged") and shows(second, "Note: optic")
+  })
+}
+
+test "nothing is saved once a byte of the journal has changed" with scenarios {
+  with_sample(() => {
+    console = start_explained("j", "cable")
+    var changed = contents("j")
+    changed[changed.size / 2] ^= 1
+    write_over("j", changed)
+    expect_not_saved(console)
+  })
+}
+
+test "a journal that's copied elsewhere is still saved to" with scenarios {
+  with_sample(() => {
+    first = start_explained("j", "cable")
+    write_file("backup", contents("j"))
+    press(first, "nEpatch\r")
+    expect shows(first, "1 open 4 acknowledged") and not shows(first, "Not saved")
+    quit(first)
+    expect shows(start("--journal j sample.log"), "1 open 4 acknowledged")
+  })
+}
+
 test "a full disk loses only the action that it stopped" with scenarios {
   with_sample(() => {
     first = start("--journal j sample.log")
