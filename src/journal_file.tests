@@ -1,10 +1,12 @@
+import file_details
 import system { FakeDisk }
+import tasks
 
 with Fs, Disk, FileInfo, FileControl = FakeDisk.new()
 
-fn records() -> List<Text> {
+fn records(path: Path = "j") -> List<Text> {
   var found = List<Text>()
-  _ = open("j", record => {
+  _ = open(path, record => {
     found.push(record.utf8_lossy())
     true
   })
@@ -108,6 +110,77 @@ test "nothing is saved to a journal that has been removed, replaced or changed" 
   before = copy Fs.files.get("j")
   for _ in 0..2 { expect file.add("two") fails io.Error { .. } }
   expect Fs.files.get("j") == before
+}
+
+// What another program may do to the file, in place.
+type Edit = change_byte(at: u16) | copy_in_other_journal | resize(u8) | put_back | touch
+
+type Step = add | add_on_full_disk | read | copy_elsewhere | meddle(Edit, puts_time_back: Bool)
+
+type Steps = List<Step> where it.size <= 12
+
+// `ours` is the file as the console left it, with `count` records.
+fn meddle(how: Edit, puts_time_back: Bool, ours: [u8], count: Size) {
+  var contents = io.read("j")
+  match how {
+    :change_byte(at) => if not contents.is_empty() { contents[Int(at) % contents.size] ^= 1 }
+    :copy_in_other_journal => {
+      io.remove("k")
+      var other = open("k", _ => true)
+      for _ in 0..count { other.add("optic") }
+      contents = io.read("k")
+    }
+    :resize(size) => contents = List.filled_by(size, at => contents.get(at) else 0)
+    :put_back => contents = ours
+    :touch => {}
+  }
+
+  file = io.open_to_write("j")
+  was = file.stat()
+  file.resize(contents.size)
+  file.write_at(0, contents)
+  if puts_time_back { file_details.set_metadata(file, modified: was.modified) }
+}
+
+test "whatever is done to the file, a record that's added is there with all the earlier ones" (
+  steps: Steps,
+) {
+  var saved = List.filled(each(0, 1), Text("cable"))
+  add_all(saved)
+  var file = open("j", _ => true), ours = io.read("j"), is_touched = false
+  for step in steps + [Step.add] {
+    // The disk's clock has to tick.
+    _ = tasks.sleep(1s)
+    before = io.read("j")
+    match step {
+      :read => {}
+      :copy_elsewhere => io.copy_file("j", "backup")
+      :meddle(how, puts_time_back) => {
+        meddle(how, puts_time_back, ours, saved.size)
+        is_touched = true
+      }
+      :add | :add_on_full_disk => {
+        if step is :add_on_full_disk { Fs.free_bytes = 5 }
+        is_added = {
+          file.add("cable")
+          true
+        } catch _ {
+          false
+        }
+
+        Fs.free_bytes = 1_000_000
+        if not is_touched { expect is_added == (step is :add) }
+        if is_added {
+          saved.push("cable")
+          ours = io.read("j")
+          io.copy_file("j", "restarted")
+          expect ours.starts_with(before) and records("restarted") == saved
+        } else {
+          expect io.read("j") == before
+        }
+      }
+    }
+  }
 }
 
 // These span several of the disk's blocks, so that a power cut can lose any part of one.
