@@ -29,7 +29,7 @@
 - Frames are recognized by the millisecond, and by the exact bytes of their kind and detail, even bytes that aren't UTF-8 and so look alike.
 - Only frames that were removed in earlier runs count as left out. One that's left out, or removed in this run, still counts among its identical frames.
 - A key that would change no frame saves nothing, so it neither brings up `Not saved:` nor clears it.
-- A journal that's moved, replaced, cut or added to while the console runs can't be saved to.
+- A journal that's moved, replaced, cut, added to or written over while the console runs can't be saved to. Touching it may stop saving too, if this run hasn't saved yet.
 - The `Explain` and `Explain all` boxes close at Enter, even if the note can't be saved.
 - With a journal, `E` is one action, so all of its episodes are saved or none is.
 - Any kind of white space is dropped from a note's ends.

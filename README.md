@@ -57,7 +57,10 @@ Your work belongs to frames, so the capture may grow or lose lines, and `--gap` 
 
 Each action is on the disk before it's shown as done, and one that a crash cuts short is lost whole. If it can't be saved, it doesn't happen, and a row says `Not saved:` and why until a save succeeds. A journal is refused, and left as it was, if it can't be read or written, is in use, is damaged or is something else.
 
+A journal that's written over while it's in use can't be saved to, whatever its size. Reading it or copying it elsewhere does no harm.
+
 Its other limits:
+- A change that keeps the file's size is noticed by its times. So one can be missed if it comes during a save, or within a tick of the disk's clock after one, which is a few milliseconds, or 2 s on FAT. So can one that moves no time, such as a failing disk's, or on FAT one that puts the time back. Later work is then shown as done, and the next start refuses the journal as damaged.
 - A journal that has lost its end, as in a copy that was interrupted, looks just like one that a crash cut short. It opens with the actions that are whole.
 - If a failing disk won't even let a failed save be cut off, that action may show as done after a restart.
 - It only grows, by a little more than the lines of the frames that each action changes. A million saved frames add about a second to the start, and bring the memory to about 550 MB. Saving an ordinary episode takes a few milliseconds, and one of a million frames about a quarter of a second.
@@ -107,8 +110,8 @@ Otherwise the proofs stop at the console's state, and say nothing about keys or 
 - **Batches:** that the frames gained from several lines at once are just those of the lines, each with the acknowledgement and note that the journal has for it. Their number is proved.
 - **The screen:** which action each key calls, what's drawn, the warnings, the opened episode's list of frames, the order of ports and jumping. src/screen.tests compares the screen with a plain model, while frames arrive between random keys. src/main.tests uses that model to check that keys which race with a live feed act on what was drawn, even on a slow terminal. src/view.tests checks how random names are shortened at random widths. Scrolling, searching and held keys have examples.
 - **Notes:** that a note is the text that you typed, without the spaces at its ends, and which are listed for an episode, in what order.
-- **The journal's file:** src/journal_file.tests cuts it short and changes it at every byte, and cuts the power or fails the disk at every write. src/journal.tests compares many runs, with random input, gaps and actions, with a plain model. src/restart.tests runs the whole program on a simulated machine, with kills, power cuts, a bad disk, a second console, the files that are refused and a journal from before `E`.
-- **The built program:** test/run.stet gives it a million frames, a journal of them all, a real lock, a real pipe, redirected input, the devices that are refused, and the commands above for a serial line, on a pseudo-terminal. test/pipes.stet gives it a named pipe with random writers, and the pipes that end.
+- **The journal's file:** src/journal_file.tests cuts it short and changes it at every byte, cuts the power or fails the disk at every write, and edits it at random while it's in use. src/journal.tests compares many runs, with random input, gaps and actions, with a plain model. src/restart.tests runs the whole program on a simulated machine, with kills, power cuts, a bad disk, a second console, the files that are refused and a journal from before `E`.
+- **The built program:** test/run.stet gives it a million frames, a journal of them all, a real lock, a journal that's copied over, a real pipe, redirected input, the devices that are refused, and the commands above for a serial line, on a pseudo-terminal. test/pipes.stet gives it a named pipe with random writers, and the pipes that end.
 - **Speed:** that a port's frames don't take quadratic time, in four orders of arrival, and nor does `E`. slow/explain_all.stet, which is run by hand, gives a release two seconds for `E` on 100,000 episodes.
 
 The lookups of rows, ports and frames that the screen makes are checked at run time. A check that fails ends the program.

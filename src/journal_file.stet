@@ -5,7 +5,9 @@
 // crash can only spoil what follows the last LF, and anything wrong before that is damage.
 import codec
 import crc
+import file_details
 import io
+import system { FileTime }
 
 const title = "episodes journal 1"
 const size_digits = 16
@@ -25,6 +27,14 @@ pub Refusal is Shown {
   }
 }
 
+// A write changes both. A program can put `modified` back, but not `changed`.
+data Times { modified: FileTime, changed: FileTime }
+
+fn times_of(file: io.File) -> Times {
+  details = file_details.metadata_of(file)
+  Times { modified: details.modified, changed: details.changed }
+}
+
 pub type JournalFile {
   // This holds the lock for as long as the console runs.
   log: io.Appender,
@@ -32,6 +42,9 @@ pub type JournalFile {
   end: Size = 0,
   checksum: u32 = 0,
   may_have_unfinished_line: Bool = true,
+  // A checksum of every byte up to `end`, and the file's times when it last had just those.
+  digest: u32 = 0,
+  times: Times,
 }
   claim @may_have_unfinished_line or @end == @log.size
 
@@ -42,7 +55,7 @@ pub fn open(path: Path, replay: fn([u8]) -> Bool) -> JournalFile {
     fail Refusal.in_use
   }
 
-  var file = JournalFile { log }
+  var file = JournalFile { times: times_of(log.file), log }
   if file.has_title() {
     file.read_records(replay)
 
@@ -70,6 +83,7 @@ fn JournalFile.has_title(self) -> Bool {
 
 fn JournalFile.read_records(edit self, replay: fn([u8]) -> Bool) {
   @end = title.size + 1
+  @digest = with_line(0, title.bytes)
   var reader = @log.file.reader(at: @end), line_number = 1
   while reader.read_until('\n') is some(line) {
     line_number += 1
@@ -84,8 +98,11 @@ fn JournalFile.read_records(edit self, replay: fn([u8]) -> Bool) {
     record = codec.from_base64(body) else fail Refusal.damaged(line_number)
     if not replay(record) { fail Refusal.damaged(line_number) }
     @end += line.size + 1
+    @digest = with_line(@digest, line)
   }
 }
+
+fn with_line(digest: u32, line: [u8]) -> u32 { crc.crc32c(crc.crc32c(digest, line), "\n") }
 
 fn prefix(size: Size, checksum: u32) -> Text {
   "{size.hex(size_digits)} {Int(checksum).hex(checksum_digits)} "
@@ -118,12 +135,16 @@ fn JournalFile.add_line(edit self, line: [u8]) {
     @end == old @end + line.size + 1 and @log.size == @end and @log.synced_size == @end
   }
 
+  @fail_if_written_over()
   if @may_have_unfinished_line { @cut_unfinished_line() }
   @may_have_unfinished_line = true
   {
     @log.add(line)
+    @times = times_of(@log.file)
     @log.sync()
+    @fail_if_written_over()
     @log.add("\n")
+    @times = times_of(@log.file)
     @log.sync()
   } catch e {
     // The LF may have been written even so. If this cut fails too, the next line tries it again.
@@ -132,7 +153,17 @@ fn JournalFile.add_line(edit self, line: [u8]) {
   }
 
   @end = @log.size
+  @digest = with_line(@digest, line)
   @may_have_unfinished_line = false
+}
+
+// Once it has written, the appender only notices a change of size or name. New times needn't mean
+// new bytes, as after a failed save or a new hard link, so then it's the bytes that decide.
+fn JournalFile.fail_if_written_over(self) {
+  if times_of(@log.file) == @times { return }
+  var found: u32 = 0
+  @log.file.read_with(max_bytes: @end, piece => { found = crc.crc32c(found, piece) })
+  if found != @digest { fail @log.file.error(:changed) }
 }
 
 fn JournalFile.cut_unfinished_line(edit self) {

@@ -324,6 +324,21 @@ test "nothing is saved once a byte of the journal has changed" with scenarios {
   })
 }
 
+test "a byte that changes while a save waits for a slow disk stops that save" with scenarios {
+  with_sample(() => {
+    console = start_explained("j", "cable")
+    saved_size = contents("j").size
+    set_disk_fault(:slow(5s))
+    press(console, "nEpatch\r")
+    var changed = contents("j")
+    changed[saved_size / 2] ^= 1
+    write_over("j", changed)
+    wait(1m)
+    expect shows(console, "Not saved:") and shows(console, "3 open 2 acknowledged")
+    expect contents("j") == changed[..saved_size]
+  })
+}
+
 test "a journal that's copied elsewhere is still saved to" with scenarios {
   with_sample(() => {
     first = start_explained("j", "cable")

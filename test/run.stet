@@ -185,6 +185,23 @@ fn try_journal() {
   expect_journal_refused("/dev/null large.log", "a device")
 }
 
+// A real disk's times have to tell a journal that's written over from one that's only read.
+fn try_journal_in_use(meanwhile: Str, expected: Str) {
+  io.save("two.log", "0 eth0 crc\n0 eth1 crc\n")
+  shell("rm -f j k linked")
+  io.save("two.sh", `exec "$PROGRAM" --journal $1 two.log`)
+  play("sh two.sh k", [("", "2 frames"), ("Eoptic\r", "Note: optic")])
+  (child, terminal) = start("sh two.sh j")
+  var screen = tui.Pane.new(80, 24, 0)
+  wait_for(terminal, edit screen, "2 frames")
+  terminal.add("Ecable\r".bytes)
+  wait_for(terminal, edit screen, "Note: cable")
+  shell("sleep 0.1; {meanwhile}")
+  terminal.add("nEpatch\r".bytes)
+  wait_for(terminal, edit screen, expected)
+  quit(child, terminal)
+}
+
 fn main() {
   program = settings.program("PROGRAM") else panic("PROGRAM isn't set")
   io.save("large.log", large_capture())
@@ -197,6 +214,9 @@ fn main() {
   ])
 
   try_journal()
+  try_journal_in_use("cp k j", "Not saved:")
+  try_journal_in_use("touch -r j k; cp -p k j", "Not saved:")
+  try_journal_in_use("cp j backup; ln j linked", "0 open  2 acknowledged")
 
   // The feed keeps its pipe open with blank lines, until the program has gone.
   io.save("live.sh", `(echo 0 eth0 crc; while sleep 0.1 && echo; do :; done) | "$PROGRAM"`)
