@@ -399,6 +399,18 @@ test "an opened episode shows the frames that it gains" {
   expect desk.selected() == "1970-01-01 00:00:02.001 +501ms framing"
 }
 
+// Going through this many kinds at each key takes minutes, which is over a test's limit of time.
+test "keys are prompt in an episode of many kinds" {
+  counted = List.filled_by(100_000, n => "{n * 10} eth0 crc={n}\n").join("")
+  var desk = Desk.new(counted + "5 eth0 runt\n".repeat(2))
+  desk.press("\r\r")
+  for _ in 0..1500 { desk.press(down) }
+  expect desk.shows(
+    "│open  100,002 frames in 16m39s: 2 runt, 1 crc=0, 1 crc=1, 1 crc=10, 1 crc=100"
+  )
+  expect desk.selected().ends_with(" crc=1498")
+}
+
 test "the selected frame's full text is under the list" {
   // These are too long for the table, so only the full text shows how they end.
   padding = "x".repeat(50)
