@@ -1,4 +1,5 @@
 import ./desk { Desk, down, escape, left, page_down, page_up, right, squeezed, up }
+import ./feed { News }
 import ./frame { Problem }
 
 const sample = """
@@ -409,6 +410,73 @@ test "keys are prompt in an episode of many kinds" {
     "│open  100,002 frames in 16m39s: 2 runt, 1 crc=0, 1 crc=1, 1 crc=10, 1 crc=100"
   )
   expect desk.selected().ends_with(" crc=1498")
+}
+
+type Variety = rising_kinds | falling_kinds | repeated_kinds | details
+
+fn varied_line(variety: Variety, n: Int) -> Text {
+  said = match variety {
+    :rising_kinds => "crc={n.zero_pad(6)}"
+    :falling_kinds => "crc={999_999 - n}"
+    :repeated_kinds => "crc={n % 30_000}"
+    :details => "crc n={n}"
+  }
+
+  "{n * 10} eth0 {said}"
+}
+
+// So does going through this many frames at each key or each arrival, whatever that's for.
+test "no key or arrival goes through a long episode, however its frames differ" {
+  variety = each(Variety.all)
+  var desk = Desk.new(List.filled_by(60_000, n => varied_line(variety, n)).join("\n"))
+  desk.press("\r\r")
+  keys: List<Str> = [down, page_down, "\x1b[F", up, page_up, "\x1b[H"]
+  for n in 0..600 {
+    desk.receive(varied_line(variety, 60_000 + n))
+    desk.press(keys[n % keys.size])
+  }
+
+  expect desk.shows("│open  60,600 frames in 10m05s: ")
+}
+
+// There are few of these, so that kinds often repeat, and their counts tie and overtake.
+table KindPart | bytes: [u8] {
+  narrow       | "x".bytes
+  wide         | "港".bytes
+  accent       | "\u{301}".bytes
+  invisible    | "\u{200b}".bytes
+  control      | "\x07".bytes
+  bad          | [0xfe]
+  other_bad    | [0xff]
+}
+
+type KindParts = List<KindPart> where 1 <= it.size <= 2
+type Batches = List<List<KindParts>> where it.size <= 6
+
+test "the row above the frames is the list of all kinds, commonest first, cut as any label is" (
+  batches: Batches,
+  columns: Columns,
+) {
+  set_time_limit(120s)
+  var desk = Desk.new("0 e x"), seen: List<Text> = ["x"]
+  desk.press("\r\r")
+  for batch in batches {
+    kinds = batch.map(parts => parts.flat_map(part => copy part.bytes))
+    desk.app.receive(kinds.map(kind => News.line(concat(["0 e ", kind]))))
+    seen.append(kinds.map(kind => kind.utf8_lossy()))
+    counted = Set.of(seen).keys().map(kind => (-seen.count(other => other == kind), kind))
+    listed = counted.sorted().map(((count, kind)) => "{-count} {kind}").join(", ")
+    whole = "open  {seen.size.with_noun("frame", "frames")} in 0ms: {listed}"
+    for width in [Int(columns), 40, 1000] {
+      var plain = ui.Session.new((width, 3))
+      expected = plain.render((edit provider) => with ui.View = edit provider {
+        ui.panel("", () => ui.label(whole, width: :fill))
+      })
+
+      desk.session.resize((width, 14))
+      expect desk.render().text().lines()[2] == expected.text().lines()[1]
+    }
+  }
 }
 
 test "the selected frame's full text is under the list" {
