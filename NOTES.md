@@ -20,6 +20,7 @@
 17. The journals that I already have still open, with all of their work.
 18. An error that arrives after I choose what to explain is never acknowledged for me.
 19. Every line written to a named pipe that I gave as FILE is taken in, whichever writer sent it.
+20. Keys are as prompt among an episode's frames with a million kinds as with one, also while frames arrive.
 
 ## Other rules
 - A capture is text, with one frame on each line as README.md shows. The program doesn't read pcap.

@@ -48,7 +48,7 @@ A key acts on what was drawn. A frame that the screen's counts didn't include ye
 
 A port's name that doesn't fit has its middle cut out, as in `TenGigab…t1/0/11`, so names that differ only in the middle can look alike until one is selected. The selected port's whole name is in the title, or else on a row of its own under the lists, unless it's wider than the screen.
 
-All frames are kept in memory. A million load in about 2 seconds and take about 260 MB, or in about 7 seconds if they're shuffled. Acknowledging an episode of a million frames takes about 25 ms, and `E` on 100,000 episodes about 15 ms, or 30 ms with a journal. The list of ports suits up to some tens of thousands: 100,000 take a few seconds to load, and that grows with their square.
+All frames are kept in memory. A million load in about 2 seconds and take about 260 MB, or in about 7 seconds if they're shuffled. Opening an episode of a million frames takes about 0.1 s, or 0.3 s if their kinds all differ, and keys are then as prompt either way. Acknowledging it takes about 25 ms, and `E` on 100,000 episodes about 15 ms, or 30 ms with a journal. The list of ports suits up to some tens of thousands: 100,000 take a few seconds to load, and that grows with their square.
 
 ## The journal
 `--journal JOURNAL` saves acknowledgements, notes and removals in that file, and applies those that are already there. A missing or empty file starts a new journal. Without the option, nothing is saved.
@@ -108,10 +108,10 @@ Otherwise the proofs stop at the console's state, and say nothing about keys or 
 ## What's only tested
 - **Reading:** that every line of a file or a pipe reaches the console, which lines are good, and what's read from them.
 - **Batches:** that the frames gained from several lines at once are just those of the lines, each with the acknowledgement and note that the journal has for it. Their number is proved.
-- **The screen:** which action each key calls, what's drawn, the warnings, the opened episode's list of frames, the order of ports and jumping. src/screen.tests compares the screen with a plain model, while frames arrive between random keys. src/main.tests uses that model to check that keys which race with a live feed act on what was drawn, even on a slow terminal. src/view.tests checks how random names are shortened at random widths. Scrolling, searching and held keys have examples.
+- **The screen:** which action each key calls, what's drawn, the warnings, the opened episode's lists of frames and kinds, the order of ports and jumping. src/screen.tests compares the screen with a plain model, while frames arrive between random keys. src/main.tests uses that model to check that keys which race with a live feed act on what was drawn, even on a slow terminal. src/view.tests checks how random names are shortened at random widths. Scrolling, searching and held keys have examples.
 - **Notes:** that a note is the text that you typed, without the spaces at its ends, and which are listed for an episode, in what order.
 - **The journal's file:** src/journal_file.tests cuts it short and changes it at every byte, cuts the power or fails the disk at every write, and edits it at random while it's in use. src/journal.tests compares many runs, with random input, gaps and actions, with a plain model. src/restart.tests runs the whole program on a simulated machine, with kills, power cuts, a bad disk, a second console, the files that are refused and a journal from before `E`.
 - **The built program:** test/run.stet gives it a million frames, a journal of them all, a real lock, a journal that's copied over, a real pipe, redirected input, the devices that are refused, and the commands above for a serial line, on a pseudo-terminal. test/pipes.stet gives it a named pipe with random writers, and the pipes that end.
-- **Speed:** that a port's frames don't take quadratic time, in four orders of arrival, and nor does `E`. slow/explain_all.stet, which is run by hand, gives a release two seconds for `E` on 100,000 episodes.
+- **Speed:** that a port's frames don't take quadratic time, in four orders of arrival, and nor does `E`, and that moving among a long episode's frames doesn't go through them or their kinds. The scripts in slow/ are run by hand. They give a release two seconds for `E` on 100,000 episodes, and one to quit after Down is held among a million kinds.
 
 The lookups of rows, ports and frames that the screen makes are checked at run time. A check that fails ends the program.

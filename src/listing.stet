@@ -3,11 +3,12 @@
 import idmap { Id }
 import ./frame { Frame, Millis }
 import ./history { Episode, History }
+import ./kinds { Kinds }
 
 pub type Listing {
   episode: Id<Episode>,
   pub readonly frames: List<Id<Frame>> = [],
-  pub readonly kind_counts: Map<Text, Int> = Map(),
+  pub readonly kinds: Kinds = Kinds.new(),
   selected: Id<Frame>,
 }
 
@@ -32,7 +33,7 @@ pub fn Listing.catch_up(edit self, port: History, position: Size) {
   first_moved = @frames.partition_point(id => order(port, id) < earliest)
   @frames.extend(gained)
   @frames[first_moved..].sort_by(id => order(port, id))
-  for id in gained { @kind_counts.increment(port.frames.at(id).kind.utf8_lossy()) }
+  @kinds.add(port, gained)
 }
 
 pub fn Listing.selected_row(self, port: History) -> Size {

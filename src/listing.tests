@@ -25,8 +25,10 @@ test "a listing that keeps up has its episode's frames, by time and then by arri
     expected =
       arrived.filter(one => episode.first <= one.at <= episode.last).sorted_by(one => one.at)
     expect listing.frames.map(id => port.frames.at(id)) == expected
-    expect listing.kind_counts["crc"] == expected.count(one => one.kind == "crc")
-    expect listing.kind_counts.values().sum() == expected.size
+    crcs = expected.count(one => one.kind == "crc")
+    counted = [(-crcs, "crc"), (crcs - expected.size, "runt")].filter(pair => pair.0 < 0).sorted()
+    expect listing.kinds.summary(80)
+      == counted.map(((count, kind)) => "{(-count).with_commas()} {kind}").join(", ")
     expect expected[listing.selected_row(port)].detail == "opened"
   }
 }

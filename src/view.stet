@@ -196,11 +196,12 @@ fn frame_list(edit app: App) -> Bool {
 
 fn episode_summary(episode: Episode, listing: Listing) {
   frames = listing.frames.size.with_noun("frame", "frames")
-  commonest = listing.kind_counts.entry_list().sorted_by(entry => (-entry.value, entry.key[..]))
-  kinds = commonest.map(entry => "{entry.value.with_commas()} {entry.key}").join(", ")
+  length = words.length(episode.last - episode.first)
   ui.row(gap: 2, () => {
     state_label(episode)
-    ui.label("{frames} in {words.length(episode.last - episode.first)}: {kinds}", width: :fill)
+    ui.with_size(height: :fixed(1), (columns, _) => {
+      ui.label("{frames} in {length}: {listing.kinds.summary(columns)}")
+    })
   })
 }
 
