@@ -1,5 +1,8 @@
 # Notes
 
+## Open questions
+- Should the console follow a named pipe that's removed and made again, as some feeds do when they restart? For now it keeps to the pipe that it opened and stays `live`, so the new pipe's writers wait.
+
 ## Rules that must always hold
 1. Two consecutive frames of a port are in the same episode exactly when they're at most the quiet gap apart.
 2. Every frame is in exactly one episode, of its own port.
@@ -19,7 +22,7 @@
 16. `E` takes a second or two at most on a port with 100,000 open episodes, with or without a journal.
 17. The journals that I already have still open, with all of their work.
 18. An error that arrives after I choose what to explain is never acknowledged for me.
-19. Every line written to a named pipe that I gave as FILE is taken in, whichever writer sent it.
+19. Every line written to a named pipe that I gave as FILE is taken in, whichever writer sent it. The one limit is that a last line with no line feed can run into the first line of a writer that follows at once.
 20. Keys are as prompt among an episode's frames with a million kinds as with one, also while frames arrive.
 
 ## Other rules

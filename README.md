@@ -13,7 +13,7 @@ A named pipe that's given as the file is read from each writer in turn, and stay
 - A writer's last line counts even without a line feed. But if the next writer opens the pipe before the console has read to the end, that line runs into the next one's first.
 - The console keeps to the pipe that it opened, even if that's moved or removed. A new pipe that's made under the same name isn't read, so its writers wait.
 
-Any device is refused as the file, by any link to it, and so is a terminal as the feed on standard input. To read a serial line, set it up and pipe it in, with its own name and speed in place of these. Without `raw -echo`, a byte of noise can wipe out a frame or end the feed, and all that's received is sent back.
+Any device is refused as the file, even through a link, and so is a terminal as the feed on standard input. To read a serial line, set it up and pipe it in, with its own name and speed in place of these. Without `raw -echo`, a byte of noise can wipe out a frame or end the feed, and all that's received is sent back.
 
     stty -F /dev/ttyUSB0 9600 raw -echo
     cat /dev/ttyUSB0 | out/main
