@@ -1,39 +1,37 @@
 # Notes
 
-## Open questions
-- Should the console follow a named pipe that's removed and made again, as some feeds do when they restart? For now it keeps to the pipe that it opened and stays `live`, so the new pipe's writers wait.
-
 ## Rules that must always hold
 1. Two consecutive frames of a port are in the same episode exactly when they're at most the quiet gap apart.
 2. Every frame is in exactly one episode, of its own port.
 3. No episode points at a missing frame, and no frame is in a missing episode, whatever I acknowledge or remove.
 4. The header's counts are right, and the acknowledged count never exceeds the total.
-5. A new error is never hidden in an episode that I acknowledged earlier. An episode is acknowledged exactly when all of its frames are. The one limit is that a new frame identical to a saved one that wasn't read again is taken for it.
-6. Acknowledging, explaining, taking back or removing affects only what I chose, even while frames are arriving.
-7. No input is dropped without my being told.
-8. Acknowledging, explaining or removing never touches a frame that hadn't been drawn, and no frame is lost. A frame is drawn once the screen's counts include it. One that isn't when a key is taken counts as arriving after that key.
-9. Large captures load quickly, keys stay prompt in a flood, and `a` and `y` work at the first press. Frames appear without my pressing anything, also while a dialog is open or a key is held down.
-10. I can read which port I'm about to act on. The selected port's whole name is on the screen unless it's wider than the screen, and the removal dialog shows it whole.
-11. No frame is acknowledged, given a note or left out unless I did that to it, whatever the input and the gap are after a restart.
-12. With a journal, whatever the screen showed as done is still done after a restart, however the console ended. An action that a crash cuts short is lost whole, and one that can't be saved doesn't happen.
-13. The capture is never changed, and neither is a file that's refused as a journal.
-14. Without a journal, nothing is saved, and loading and keys stay as fast as they were. With one, a million saved frames load in seconds, and acknowledging an ordinary episode stays prompt.
-15. `E` changes nothing on any other port, and never replaces the note of a frame that's already acknowledged.
-16. `E` takes a second or two at most on a port with 100,000 open episodes, with or without a journal.
-17. The journals that I already have still open, with all of their work.
-18. An error that arrives after I choose what to explain is never acknowledged for me.
-19. Every line written to a named pipe that I gave as FILE is taken in, whichever writer sent it. The one limit is that a last line with no line feed can run into the first line of a writer that follows at once.
-20. Keys are as prompt among an episode's frames with a million kinds as with one, also while frames arrive.
+5. An action touches only the frames that I chose, even while others arrive, and whatever the input and the gap are after a restart. No other frame is acknowledged, taken back, given a note or left out.
+   - I choose only among frames that have been drawn, which is once the screen's counts include them. One that hasn't been when a key is taken counts as arriving after that key.
+   - An episode is acknowledged exactly when all of its frames are. So a new error is never hidden in an episode that I acknowledged earlier, or acknowledged for me while I type a note.
+   - `E` changes nothing on any other port, and never replaces the note of a frame that's already acknowledged.
+   - The one limit is that a new frame identical to a saved one that wasn't read again is taken for it.
+6. No frame is lost, and no input is dropped without my being told. That includes every line written to a named pipe that I gave as FILE, whichever writer sent it. The console keeps to the pipe that it opened, and a last line with no line feed can run into the first line of a writer that follows at once.
+7. The console stays prompt.
+   - Large captures load quickly, and a million saved frames load in seconds.
+   - Keys stay prompt in a flood, and `a` and `y` work at the first press. They're as prompt among an episode's frames with a million kinds as with one, also while frames arrive.
+   - Frames appear without my pressing anything, also while a dialog is open or a key is held down.
+   - Acknowledging an ordinary episode is prompt, and `E` takes a second or two at most on a port with 100,000 open episodes, with or without a journal.
+8. I can read which port I'm about to act on. The selected port's whole name is on the screen unless it's wider than the screen, and the removal dialog shows it whole.
+9. With a journal, whatever the screen showed as done is still done after a restart, however the console ended. An action that a crash cuts short is lost whole, and one that can't be saved doesn't happen. There are three limits.
+   - A change to the journal that keeps its size can be missed, if it comes during a save or within a tick of the disk's clock after one, or moves none of the file's times. Later work is then shown as done, and the next start refuses the journal.
+   - A journal that has lost its end opens without the actions that were there, and with no warning.
+   - If a failing disk won't let a failed save be cut off, that action may show as done after a restart.
+10. The capture is never changed, and neither is a file that's refused as a journal. Without a journal, nothing is saved. The one limit is that an empty capture that's piped in and also named as the journal gets written to.
+11. Journals that earlier versions wrote still open, with all of their work.
 
 ## Other rules
-- A capture is text, with one frame on each line as README.md shows. The program doesn't read pcap.
+- The program doesn't read pcap.
 - Frames are consecutive by time, and not by arrival. One that arrives late goes where its timestamp puts it, and may join two episodes into one.
-- An acknowledged episode that gets another frame is open again, unless the journal has that frame as acknowledged.
 - A removed port that reports another error comes back, with only the new frames.
 - Frames are recognized by the millisecond, and by the exact bytes of their kind and detail, even bytes that aren't UTF-8 and so look alike.
-- Only frames that were removed in earlier runs count as left out. One that's left out, or removed in this run, still counts among its identical frames.
+- A frame that's removed in this run isn't counted as left out. Both it and one that's left out still count among their identical frames.
 - A key that would change no frame saves nothing, so it neither brings up `Not saved:` nor clears it.
-- A journal that's moved, replaced, cut, added to or written over while the console runs can't be saved to. Touching it may stop saving too, if this run hasn't saved yet.
+- A journal that's moved, replaced, cut or added to while the console runs can't be saved to. Touching it may stop saving too, if this run hasn't saved yet.
 - The `Explain` and `Explain all` boxes close at Enter, even if the note can't be saved.
 - With a journal, `E` is one action, so all of its episodes are saved or none is.
 - Any kind of white space is dropped from a note's ends.
