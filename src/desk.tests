@@ -4,6 +4,7 @@ import extra/tui
 import ./app { App }
 import ./feed { News }
 import ./journal { Journal }
+import ./screen_text { counts_in, squeezed, states_in }
 import ./view
 
 pub const up = "\x1b[A"
@@ -41,5 +42,6 @@ pub fn Desk.selected(edit self) -> Text { squeezed(ui.highlighted_text(@render()
 
 pub fn Desk.shows(edit self, text: Str) -> Bool { @render().text().contains(text) }
 
-// Returns the words, with single spaces between them.
-pub fn squeezed(text: Str) -> Text { text.words().map(word => Text(word)).join(" ") }
+pub fn Desk.counts(edit self) -> Text { counts_in(@render().text()) }
+
+pub fn Desk.states(edit self) -> Text { states_in(@render().text()) }

@@ -1,6 +1,6 @@
 import system { FakeDisk }
 import ./app { App }
-import ./desk { Desk, down, squeezed, up }
+import ./desk { Desk, down, up }
 import ./listing
 
 with Fs, Disk, FileInfo, FileControl = FakeDisk.new()
@@ -8,8 +8,6 @@ with Fs, Disk, FileInfo, FileControl = FakeDisk.new()
 const capture = "0 eth0 crc\n500 eth0 crc\n9000 eth0 crc\n0 eth1 runt"
 
 fn restart(lines: Str = capture) -> Desk { Desk.new(lines, open("j")) }
-
-fn header(edit desk: Desk) -> Text { squeezed(desk.render().text().lines()[0].cut_text("gap").0) }
 
 test "each kind of action is still done after a restart" {
   (keys, counts, text) = each(
@@ -24,10 +22,10 @@ test "each kind of action is still done after a restart" {
 
   var first = restart()
   first.press(keys)
-  expect header(edit first) == counts and not first.shows("Left out")
+  expect first.counts() == counts and not first.shows("Left out")
   _ = take first
   var second = restart()
-  expect header(edit second) == counts and second.shows(text)
+  expect second.counts() == counts and second.shows(text)
 }
 
 test "an action that can't be saved doesn't happen, and a row says why until a save succeeds" {
@@ -48,7 +46,7 @@ test "an action that can't be saved doesn't happen, and a row says why until a s
   expect not desk.shows("Not saved:")
   _ = take desk
   var again = restart()
-  expect header(edit again) == "1 open 2 acknowledged 2 ports 4 frames" and not again.shows("*")
+  expect again.counts() == "1 open 2 acknowledged 2 ports 4 frames" and not again.shows("*")
 }
 
 test "a small screen with a long note still says that an action wasn't saved" {
@@ -69,9 +67,9 @@ test "a frame that comes again after its port was removed is a new one, in later
   first.press("\ra")
   _ = take first
   var second = restart("0 eth0 crc\n0 eth0 crc")
-  expect header(edit second) == "0 open 1 acknowledged 1 port 1 frame"
+  expect second.counts() == "0 open 1 acknowledged 1 port 1 frame"
   second.receive("0 eth0 crc")
-  expect header(edit second) == "1 open 0 acknowledged 1 port 2 frames"
+  expect second.counts() == "1 open 0 acknowledged 1 port 2 frames"
   expect second.shows("Left out 1 removed frame.")
 }
 
@@ -89,12 +87,6 @@ test "a saved frame that arrives late brings its note, which is listed by the fr
   expect second.shows("Note: cable; mine") and second.shows("ack*")
 }
 
-// Returns the state of each of the selected port's episodes.
-fn states(edit desk: Desk) -> Text {
-  rows = desk.render().text().lines().filter_map(line => line.split_text("││").get(1))
-  rows.filter(row => row.contains("1970-")).map(row => row.cut(' ').0).join(" ")
-}
-
 test "an error that arrives while the note of E is typed stays open, also after a restart" {
   (at, counts, expected) = each(
     (90_000, "1 open  3 acknowledged", "ack ack* ack* open"),
@@ -109,10 +101,10 @@ test "an error that arrives while the note of E is typed stays open, also after 
   first.receive(giant)
   expect first.shows("4 frames")
   first.press("\r")
-  expect first.shows(counts) and states(edit first) == expected
+  expect first.shows(counts) and first.states() == expected
   _ = take first
   var second = restart("{earlier}\n{giant}")
-  expect second.shows(counts) and states(edit second) == expected
+  expect second.shows(counts) and second.states() == expected
 }
 
 test "a key that changes no frame doesn't make the journal grow" {

@@ -5,8 +5,9 @@ import sockets { FakeSignals }
 import system { FakeDisk, FakeEnv, FakeLog, FakeStdin, FakeStdout }
 import unix { FakeTerminal }
 import extra/tui
-import ./desk { squeezed }
+import ../test/sample { sample_log }
 import ./screen { Arrival, Arrivals, Key, Model, Route, expect_same }
+import ./screen_text { screen_after, squeezed }
 import ./terminal_log { Glass, Record, SlowScreen }
 import ./words
 
@@ -27,11 +28,7 @@ with Env = FakeEnv { vars: Map(), arguments: ["errors.log"] },
   Terminal = FakeTerminal.new()
 
 // Returns what was on the screen just before the program left it.
-fn last_screen() -> Text {
-  var pane = tui.Pane.new(80, 24, 0)
-  _ = pane.push(Stdout.out.cut_bytes("\x1b[?1049l").0)
-  pane.frame(0).text()
-}
+fn last_screen() -> Text { screen_after(Stdout.out.cut_bytes("\x1b[?1049l").0) }
 
 test "q quits, and the terminal is put back" {
   // If the q were lost, the program would rightly keep running.
@@ -351,11 +348,9 @@ test "a byte-order mark and a very long line are read, and a cut-off line is rep
   expect last_screen().contains("Skipped 1 bad line. Line 4: expected TIME PORT KIND")
 }
 
-const sample_capture: [u8] = embed "../sample.log"
-
 test "README.md's first example shows the sample capture" {
   run_as_written()
-  Fs.files["sample.log"] = sample_capture
+  Fs.files["sample.log"] = sample_log
   Env.arguments = ["sample.log"]
   Stdin.after(1s, "q")
   expect main() == 0 and not last_screen().contains("Skipped")
@@ -364,7 +359,7 @@ test "README.md's first example shows the sample capture" {
 
 test "README.md's second example shows it as a live feed" {
   run_as_written()
-  pipe_in(Script { steps: [:stdout(sample_capture.utf8_lossy()), :sleep(1h)] })
+  pipe_in(Script { steps: [:stdout(sample_log.utf8_lossy()), :sleep(1h)] })
   Env.arguments = ["--gap", "500"]
   Stdin.after(1s, "q")
   expect main() == 0 and last_screen().contains("7 open")
@@ -374,7 +369,7 @@ test "README.md's second example shows it as a live feed" {
 test "a capture whose lines end in a carriage return alone isn't passed off as clean" {
   run_as_written()
   Fs.files["errors.log"] =
-    each(sample_capture.replace("\n", "\r"), concat(["0 e crc len=64\r9000 e crc len=64\r"]))
+    each(sample_log.replace("\n", "\r"), concat(["0 e crc len=64\r9000 e crc len=64\r"]))
   Stdin.after(1s, "q")
   expect main() == 0 and last_screen().contains("Skipped 1 bad line. Line 1:")
 }

@@ -1,27 +1,18 @@
 // These tests run the real main again and again, on a simulated machine with a journal.
-import extra/tui
 import server/scenarios {
   HostProcess, becomes_true, main_host, power_loss, read_file, read_file_bytes, set_disk_fault,
   start_command, wait, write_file,
 }
-import ./desk { down, squeezed, up }
+import ../test/sample { sample_log }
+import ./desk { down, up }
 import ./main
+import ./screen_text { counts_in, screen_after, squeezed, states_in }
 
-const sample: [u8] = embed "../sample.log"
-
-fn screen(console: HostProcess) -> Text {
-  var pane = tui.Pane.new(80, 24, 0)
-  _ = pane.push(console.terminal_output().bytes)
-  pane.frame(0).text()
-}
+fn screen(console: HostProcess) -> Text { screen_after(console.terminal_output().bytes) }
 
 fn shows(console: HostProcess, text: Str) -> Bool { squeezed(screen(console)).contains(text) }
 
-// Returns the state of each of the selected port's episodes.
-fn states(console: HostProcess) -> Text {
-  rows = screen(console).lines().filter_map(line => line.split_text("││").get(1))
-  rows.filter(row => row.contains("-01-")).map(row => row.cut(' ').0).join(" ")
-}
+fn states(console: HostProcess) -> Text { states_in(screen(console)) }
 
 fn start(arguments: Str, piped_input: [u8]? = none) -> HostProcess {
   console = start_command(arguments, piped_input: piped_input, has_terminal: true)
@@ -46,7 +37,7 @@ fn kill(console: HostProcess) {
 
 fn with_sample(play: fn()) {
   scenarios.run(main.main, autostart: false, () => {
-    write_file("sample.log", sample)
+    write_file("sample.log", sample_log)
     play()
   })
 }
@@ -69,7 +60,7 @@ test "work survives a kill and a power cut, and is only applied with the journal
     expect shows(again, "3 open 2 acknowledged") and states(again) == "ack* ack"
     expect shows(again, "Note: squashed patch lead")
     expect shows(start("sample.log"), "5 open 0 acknowledged")
-    expect read_file_bytes("sample.log") == sample
+    expect read_file_bytes("sample.log") == sample_log
   })
 }
 
@@ -95,7 +86,7 @@ test "a frame that's added to the capture reopens its episode" with scenarios {
   with_sample(() => {
     work_on_sample()
     added = each("2027-01-07T10:00:01.000Z Gi1/0/7 crc", "1799316000480 Gi1/0/7 framing")
-    write_file("copy.log", concat([sample, added]))
+    write_file("copy.log", concat([sample_log, added]))
     console = start("--journal j copy.log")
     expect shows(console, "4 open 1 acknowledged") and shows(console, "Note: squashed patch lead")
     expect shows(console, "open* 2027-01-07 10:00:00.120 6.830s 5 ")
@@ -105,7 +96,7 @@ test "a frame that's added to the capture reopens its episode" with scenarios {
 test "frames are recognized in any order, however their time is written" with scenarios {
   with_sample(() => {
     work_on_sample()
-    lines = sample.utf8_lossy().replace("1799316000480", "2027-01-07T10:00:00.480Z")
+    lines = sample_log.utf8_lossy().replace("1799316000480", "2027-01-07T10:00:00.480Z")
     backward = lines.lines().reversed().join("\n")
     expect shows(start("--journal j", backward.bytes), "3 open 2 acknowledged")
   })
@@ -122,7 +113,7 @@ test "removed frames are left out, and their port comes back with a new one" wit
     expect shows(second, "Left out 2 removed frames.")
     quit(second)
 
-    write_file("copy.log", concat([sample, "2027-01-07T10:07:30.100Z Te1/1/1 giant"]))
+    write_file("copy.log", concat([sample_log, "2027-01-07T10:07:30.100Z Te1/1/1 giant"]))
     third = start("--journal j copy.log")
     press(third, "nn")
     expect shows(third, "5 open 0 acknowledged 3 ports 10 frames")
@@ -185,7 +176,7 @@ test "E leaves the notes that an earlier run gave to acknowledged frames" with s
   with_sample(() => {
     explain_all_of_sample()
     added = "2027-01-07T10:00:01.000Z Gi1/0/7 crc\n2027-01-07T12:00:00Z Gi1/0/7 crc"
-    write_file("copy.log", concat([sample, added]))
+    write_file("copy.log", concat([sample_log, added]))
     var console = start("--journal j copy.log")
     expect shows(console, "5 open 1 acknowledged") and states(console) == "open* ack* open"
     press(console, "Enew optic\r")
@@ -262,7 +253,7 @@ test "a file that can't be the journal is refused before the screen opens" with 
     set_disk_fault(:full)
     expect_refused("--journal empty.log sample.log", "full")
 
-    expect read_file_bytes("sample.log") == sample and read_file("missing.log") is none
+    expect read_file_bytes("sample.log") == sample_log and read_file("missing.log") is none
     expect read_file("empty.log") == "" and read_file("other.log") == "0 eth0 crc\n"
     expect read_file("damaged") == damaged
   })
@@ -367,10 +358,7 @@ test "a full disk loses only the action that it stopped" with scenarios {
 }
 
 // Returns all that the screen says was done.
-fn work_shown(console: HostProcess) -> Text {
-  counts = squeezed(screen(console).lines()[0].cut_text("gap").0)
-  "{counts}: {states(console)}"
-}
+fn work_shown(console: HostProcess) -> Text { "{counts_in(screen(console))}: {states(console)}" }
 
 test "whatever fails, what was shown as done stays done, and no action is half done"
     with scenarios {

@@ -2,8 +2,9 @@
 // model follows README.md and NOTES.md, and shares only `words` with the program.
 import extra/term_ui as ui
 import extra/tui
-import ./desk { Desk, down, escape, squeezed, up }
+import ./desk { Desk, down, escape, up }
 import ./frame { Millis }
+import ./screen_text { squeezed }
 import ./words
 
 const gap = 1000

@@ -1,8 +1,10 @@
-import ./desk { Desk, down, escape, left, page_down, page_up, right, squeezed, up }
+import ../test/sample { sample_log }
+import ./desk { Desk, down, escape, left, page_down, page_up, right, up }
 import ./feed { News }
 import ./frame { Problem }
+import ./screen_text { squeezed }
 
-const sample = """
+const two_ports = """
   0 eth10 crc
   1000 eth10 crc len=64
   1500 eth2 framing
@@ -11,7 +13,7 @@ const sample = """
   """
 
 test "the header counts the episodes of every port" {
-  var desk = Desk.new(sample)
+  var desk = Desk.new(two_ports)
   expect desk.shows("4 open") and desk.shows("2 ports  5 frames  gap 1000ms")
 }
 
@@ -32,7 +34,7 @@ fn line_with(problem: Problem) -> List<u8> {
 }
 
 test "every kind of bad line is reported, on every screen" {
-  (capture, keys) = each(("", ""), (sample, ""), (sample, "\r\r"), (sample, "dydy"))
+  (capture, keys) = each(("", ""), (two_ports, ""), (two_ports, "\r\r"), (two_ports, "dydy"))
   var desk = Desk.new(capture)
   desk.press(keys)
   problem = each(Problem.all)
@@ -41,7 +43,7 @@ test "every kind of bad line is reported, on every screen" {
 }
 
 test "a failed feed says why, and a small screen still shows both warnings" {
-  var desk = Desk.new("{sample}\nnoon")
+  var desk = Desk.new("{two_ports}\nnoon")
   desk.press(each("", "\r\r"))
   desk.app.receive([:failed("it broke")])
   desk.session.resize(each((80, 14), (40, 8)))
@@ -56,20 +58,20 @@ test "an empty capture says so, whatever is pressed" {
 }
 
 test "the columns are titled" {
-  var desk = Desk.new(sample)
+  var desk = Desk.new(two_ports)
   titles = desk.render().text().lines()[2].replace("│", " ")
   expect squeezed(titles) == "Port Open Ack State Start (UTC) Length Frames"
 }
 
 test "q quits from each list" {
-  var desk = Desk.new(sample)
+  var desk = Desk.new(two_ports)
   desk.press(each("", "\r", "\r\r", "dydy"))
   desk.press("q")
   expect desk.session.has_quit()
 }
 
 test "the arrows move between ports and episodes" {
-  var desk = Desk.new(sample)
+  var desk = Desk.new(two_ports)
   expect desk.selected() == "eth2 1 0"
   desk.press(down)
   expect desk.selected() == "eth10 3 0"
@@ -83,7 +85,7 @@ test "the arrows move between ports and episodes" {
 }
 
 test "n and p change the port from either list, and stop at the ends" {
-  var desk = Desk.new(sample)
+  var desk = Desk.new(two_ports)
   desk.press(each("", right))
   desk.press("pp")
   expect desk.shows("Episodes of eth2")
@@ -92,7 +94,7 @@ test "n and p change the port from either list, and stop at the ends" {
 }
 
 test "the selection stays on its episode as ports and episodes appear and join" {
-  var desk = Desk.new(sample)
+  var desk = Desk.new(two_ports)
   desk.press("n{right}{down}")
   desk.receive("5 eth1 crc\n-5000 eth10 crc")
   expect desk.shows("Episodes of eth10") and desk.selected() == "open 1970-01-01 00:00:02.001 0ms 1"
@@ -114,7 +116,7 @@ test "the selection stays in sight in a list that's longer than the screen" {
 }
 
 test "a acknowledges the selected episode, until it gets another frame" {
-  var desk = Desk.new(sample)
+  var desk = Desk.new(two_ports)
   desk.press("n{right}{down}aa")
   expect desk.shows("3 open  1 acknowledged")
   expect desk.selected() == "ack 1970-01-01 00:00:02.001 0ms 1"
@@ -123,7 +125,7 @@ test "a acknowledges the selected episode, until it gets another frame" {
 }
 
 test "a in the list of frames acknowledges the opened episode, even if its row has changed" {
-  var desk = Desk.new(sample)
+  var desk = Desk.new(two_ports)
   desk.press("n\r{down}\r")
   desk.receive(each("", "-5000 eth10 crc\n0 eth1 crc"))
   desk.press("a")
@@ -133,7 +135,7 @@ test "a in the list of frames acknowledges the opened episode, even if its row h
 }
 
 test "the list of ports counts each one's open and acknowledged episodes" {
-  var desk = Desk.new(sample)
+  var desk = Desk.new(two_ports)
   desk.press("n{right}a{down}a{left}")
   expect desk.selected() == "eth10 1 2"
   desk.receive("0 eth10 crc")
@@ -143,7 +145,7 @@ test "the list of ports counts each one's open and acknowledged episodes" {
 }
 
 test "u takes back the selected episode's acknowledgement, from either list" {
-  var desk = Desk.new(sample)
+  var desk = Desk.new(two_ports)
   desk.press("n\ra{down}a{each("", "\r")}uu")
   expect desk.shows("3 open  1 acknowledged")
   desk.press(escape)
@@ -151,13 +153,13 @@ test "u takes back the selected episode's acknowledgement, from either list" {
 }
 
 test "e and u do nothing in the list of ports" {
-  var desk = Desk.new(sample)
+  var desk = Desk.new(two_ports)
   desk.press("\ra{left}ue")
   expect desk.shows("3 open  1 acknowledged") and not desk.shows("Explain")
 }
 
 test "the key help has e and u wherever it has a" {
-  var desk = Desk.new(sample)
+  var desk = Desk.new(two_ports)
   desk.press(each("\r", "\r\r"))
   expect desk.shows("a ack  e explain  u reopen") and desk.shows("q quit")
 }
@@ -201,7 +203,7 @@ test "a note doesn't reach an episode that's joined to its own while it's typed"
 }
 
 test "nothing moves the selection while the box is open" {
-  var desk = Desk.new(sample)
+  var desk = Desk.new(two_ports)
   desk.press("n\r{each("e", "E")}")
 
   // The last three are a click on a port, a click on an episode and the wheel.
@@ -220,7 +222,7 @@ test "nothing moves the selection while the box is open" {
 }
 
 test "every printable key types in the box, and Backspace erases" {
-  var desk = Desk.new(sample)
+  var desk = Desk.new(two_ports)
   typed = "{List.filled_by(94, index => "{Char(u8(index + 33))}").join("")} é港"
   desk.session.resize((120, 14))
   desk.press("{each("\r", "\r\r")}e{typed}x\x7f\r")
@@ -229,7 +231,7 @@ test "every printable key types in the box, and Backspace erases" {
 }
 
 test "the box opens empty, and a note loses the spaces at its ends" {
-  var desk = Desk.new(sample)
+  var desk = Desk.new(two_ports)
   desk.press("\reold\rehalf typed{escape}")
   (typed, rows): (Str, List<Text>) =
     each(("  bent  pin ", ["Note: bent  pin"]), ("   ", []), ("\u{3000}\u{a0}", []))
@@ -247,7 +249,7 @@ test "notes are listed once each, in the order of the frames and not of their ar
 }
 
 test "a note gets up to three rows, and ends in an ellipsis if it's cut" {
-  var desk = Desk.new(sample)
+  var desk = Desk.new(two_ports)
   (note, count, is_cut) = each(
     ("word ".repeat(20), 2, false),
     ("word ".repeat(47), 3, false),
@@ -270,8 +272,6 @@ test "the box and a long note leave a long name in sight" {
   expect desk.shows("Explain") and desk.shows(eleven) and desk.shows("Skipped 1")
 }
 
-const sample_log: [u8] = embed "../sample.log"
-
 // Gi1/0/7 is selected, and has two episodes at this gap.
 fn desk_with_sample_log() -> Desk {
   var desk = Desk.new("")
@@ -281,7 +281,7 @@ fn desk_with_sample_log() -> Desk {
 }
 
 test "E explains the port's open episodes, and leaves the selection where it was" {
-  var desk = Desk.new(sample)
+  var desk = Desk.new(two_ports)
   (keys, selected) = each(("", "eth10 0 3"), ("\r{down}", "ack* 1970-01-01 00:00:02.001 0ms 1"))
   desk.press("n{keys}")
   before = copy desk.app.selection
@@ -325,7 +325,7 @@ test "Esc cancels E, and a blank note clears those of the open frames" {
 }
 
 test "u takes back one of the episodes that E explained" {
-  var desk = Desk.new(sample)
+  var desk = Desk.new(two_ports)
   desk.press("nEcable\r\r{down}u")
   expect desk.shows("2 open  2 acknowledged") and desk.selected().starts_with("open* ")
 }
@@ -341,7 +341,7 @@ test "E leaves open the frames that come while its note is typed, and later ones
 }
 
 test "E opens no box among frames, with no ports, with no open episode or while d asks" {
-  var desk = Desk.new(sample)
+  var desk = Desk.new(two_ports)
   desk.press(each("\r\r", "dydy", "\ra", "E\r", "d"))
   before = desk.render().text()
   desk.press("E")
@@ -349,14 +349,14 @@ test "E opens no box among frames, with no ports, with no open episode or while 
 }
 
 test "E types in the jump box, and in either box for a note" {
-  var desk = Desk.new(sample)
+  var desk = Desk.new(two_ports)
   (keys, title) = each(("/", "╭ Jump"), ("\re", "╭ Explain ─"), ("E", "╭ Explain all ─"))
   desk.press("{keys}EE")
   expect desk.shows("│ EE ") and desk.shows(title)
 }
 
 test "the key help has E wherever it has d" {
-  var desk = Desk.new(sample)
+  var desk = Desk.new(two_ports)
   (keys, is_listed) = each(("", true), ("\r", true), ("\r\r", false), ("dydy", false))
   desk.press(keys)
   expect desk.shows("d remove") == is_listed and desk.shows("E explain all") == is_listed
@@ -364,25 +364,25 @@ test "the key help has E wherever it has d" {
 }
 
 test "a does nothing in the list of ports" {
-  var desk = Desk.new(sample)
+  var desk = Desk.new(two_ports)
   desk.press("a")
   expect desk.shows("4 open  0 acknowledged")
 }
 
 test "a port starts at its first open episode" {
-  var desk = Desk.new(sample)
+  var desk = Desk.new(two_ports)
   desk.press("n{right}apn")
   expect desk.selected() == "open 1970-01-01 00:00:02.001 0ms 1"
 }
 
 test "a port with no open episode starts at its first" {
-  var desk = Desk.new(sample)
+  var desk = Desk.new(two_ports)
   desk.press("n{right}a{down}a{down}apn")
   expect desk.selected() == "ack 1970-01-01 00:00:00.000 1.000s 2"
 }
 
 test "Enter opens an episode, and Escape goes back to it" {
-  var desk = Desk.new(sample)
+  var desk = Desk.new(two_ports)
   desk.press("n\r{each("\r", right)}{down}")
   expect desk.shows("open  2 frames in 1.000s: 2 crc")
   expect desk.selected() == "1970-01-01 00:00:01.000 +1.000s crc len=64"
@@ -393,7 +393,7 @@ test "Enter opens an episode, and Escape goes back to it" {
 }
 
 test "an opened episode shows the frames that it gains" {
-  var desk = Desk.new(sample)
+  var desk = Desk.new(two_ports)
   desk.press("n\r{down}\r")
   desk.receive("1500 eth10 runt")
   expect desk.shows("4 frames in 2.001s: 2 crc, 1 framing, 1 runt")
@@ -504,7 +504,7 @@ test "a capture can't send control characters to the terminal" {
 }
 
 test "d asks before it removes a port" {
-  var desk = Desk.new(sample)
+  var desk = Desk.new(two_ports)
   desk.press("n{right}ad")
   expect desk.shows("Its 3 episodes and 4 frames go with it.")
   desk.press(each("n", escape))
@@ -514,7 +514,7 @@ test "d asks before it removes a port" {
 }
 
 test "the port that was asked about is removed, even if another has taken its row" {
-  var desk = Desk.new(sample)
+  var desk = Desk.new(two_ports)
   desk.press("d")
   desk.receive("5 eth1 crc")
   desk.press("y")
@@ -529,7 +529,7 @@ test "a removal selects the next port, or the one before if it was the last" {
 }
 
 test "the last port can be removed, and the next to report is selected" {
-  var desk = Desk.new(sample)
+  var desk = Desk.new(two_ports)
   desk.press("dydy")
   expect desk.shows("No port has any errors.") and desk.shows("0 open  0 acknowledged")
   desk.receive("5 eth2 crc")
@@ -731,7 +731,7 @@ test "any name is whole or has its middle cut out, wherever it's shown" (
 }
 
 test "a narrow header keeps its counts and the feed's state" {
-  var desk = Desk.new(sample)
+  var desk = Desk.new(two_ports)
   desk.session.resize((40, 10))
   expect desk.shows("4 open  0 acknowledged") and desk.shows("live")
 }
@@ -741,7 +741,7 @@ type Happening = key(u8) | report(u8) | resize(Side, Side)
 
 test "any keys, frames and sizes leave something selected" (happenings: List<Happening>) {
   set_time_limit(120s)
-  var desk = Desk.new(sample)
+  var desk = Desk.new(two_ports)
   for happening in happenings {
     match happening {
       :key(choice) => {

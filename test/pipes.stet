@@ -6,8 +6,7 @@ import net
 import random
 import extra/tui
 import ./run { play, quit, shell, start, wait_for }
-
-const sample: [u8] = embed "../sample.log"
+import ./sample { sample_log }
 
 // A console that's reading the named pipe p.
 data Watcher { child: exec.Child, terminal: net.ConnId, screen: tui.Pane }
@@ -96,7 +95,7 @@ fn try_random_writers(seed: Int) {
 }
 
 fn try_pipes_that_end() {
-  io.save("sample.log", sample)
+  io.save("sample.log", sample_log)
   shell("rm -f p; mkfifo p")
   for line in [
     `cat sample.log | "$PROGRAM"`,
