@@ -1,27 +1,14 @@
 // Gives the built program, PROGRAM, real pipes as FILE: named ones, which it reads from each writer
 // in turn, and the others, which end.
-import exec
 import io
-import net
 import random
-import extra/tui
-import ./run { play, quit, shell, start, wait_for }
 import ./sample { sample_log }
+import ./watcher { Watcher, play, shell }
 
-// A console that's reading the named pipe p.
-data Watcher { child: exec.Child, terminal: net.ConnId, screen: tui.Pane }
-
-fn Watcher.new() -> Watcher {
+// Starts a console that reads a new named pipe, p.
+fn watch_pipe() -> Watcher {
   shell("rm -f p; mkfifo p")
-  io.save("watch.sh", `echo $$ > pid; exec "$PROGRAM" p`)
-  (child, terminal) = start("sh watch.sh")
-  Watcher { child, terminal, screen: tui.Pane.new(80, 24, 0) }
-}
-
-// Runs a shell line that writes to the pipe, and waits for the screen to show `text`.
-fn Watcher.after(edit self, line: Str, text: Str) {
-  shell(line)
-  wait_for(@terminal, edit @screen, text)
+  Watcher.new(`echo $$ > pid; exec "$PROGRAM" p`)
 }
 
 // In a second, it may use two of the hundred ticks that /proc counts.
@@ -31,21 +18,21 @@ fn expect_idle() {
 }
 
 fn try_writers_in_turn() {
-  var watcher = Watcher.new()
-  watcher.after(
+  var console = watch_pipe()
+  console.after(
     `for n in 1 2 3; do echo "1000 eth$n crc" > p; done`,
     "3 ports  3 frames  gap 5000ms  live",
   )
 
-  watcher.after("echo bad > p", "Skipped 1 bad line. Line 4:")
-  watcher.after(`printf "1000 eth4 crc" > p`, "4 ports  4 frames  gap 5000ms  live")
-  watcher.after(
+  console.after("echo bad > p", "Skipped 1 bad line. Line 4:")
+  console.after(`printf "1000 eth4 crc" > p`, "4 ports  4 frames  gap 5000ms  live")
+  console.after(
     `awk 'BEGIN { for (n = 0; n < 100000; n++) print n, "many" n % 100, "crc" }' > p`,
     "100,004 frames  gap 5000ms  live",
   )
 
   expect_idle()
-  quit(watcher.child, watcher.terminal)
+  console.quit()
 }
 
 // Each of these writes lines that `$1` begins to the pipe `$2`. None leaves it open.
@@ -62,7 +49,7 @@ table Writing | lines: Int | script: Str {
 
 // A round's writers follow one another at once, so only its last may leave out the line feed.
 fn try_random_writers(seed: Int) {
-  var watcher = Watcher.new(), rng = random.new(seed), count = 0, name: Text = "p"
+  var console = watch_pipe(), rng = random.new(seed), count = 0, name: Text = "p"
   shell("printf '\\357\\273\\277# A byte-order mark.\\n' > p")
   for round in 0..200 {
     // Whatever happens to its name, it's the same pipe.
@@ -83,15 +70,15 @@ fn try_random_writers(seed: Int) {
     pause = "n=0; while [ $n -lt {rng.below(100)} ]; do n=$((n + 1)); done"
     ending = if rng.below(4) == 0 { "\\n" } else { "" }
     count += 2
-    watcher.after(
+    console.after(
       "{script}; echo $1 > $2; {pause}; printf \"$1{ending}\" > $2",
       " {count.with_commas()} frames  gap 5000ms  live",
     )
   }
 
-  watcher.after("echo bad > {name}", "Skipped 1 bad line. Line {count + 2}:")
+  console.after("echo bad > {name}", "Skipped 1 bad line. Line {count + 2}:")
   expect_idle()
-  quit(watcher.child, watcher.terminal)
+  console.quit()
 }
 
 fn try_pipes_that_end() {

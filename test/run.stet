@@ -1,71 +1,16 @@
 // Types into the built program, PROGRAM, on a terminal of its own, and checks what it draws. It
 // covers what the fakes can't: a million frames, with a journal too, a real lock, a real pipe
 // beside a real keyboard, that keyboard's names and a serial line.
-import exec
 import io
-import net
-import settings
 import tasks
-import extra/tui
-
-// Starts a command on a new terminal, and returns it with the other end of that terminal.
-pub fn start(command: exec.Command) -> (exec.Child, net.ConnId) {
-  options = exec.Start {
-    input: :terminal,
-    output: :terminal,
-    error: :terminal,
-    rows: 24,
-    columns: 80,
-    input_permit: exec.any_input(),
-  }
-
-  :started(child) = exec.start(command, options) else panic("it didn't start")
-  terminal = Exec.stream(child, :input) else panic("it has no terminal")
-  (child, terminal)
-}
-
-// Runs a command. Each step types some keys, and waits for some text to be on the screen.
-pub fn play(command: exec.Command, steps: [(Str, Str)]) {
-  (child, terminal) = start(command)
-  var screen = tui.Pane.new(80, 24, 0)
-  for (keys, text) in steps {
-    terminal.add(keys.bytes)
-    wait_for(terminal, edit screen, text)
-  }
-
-  quit(child, terminal)
-}
-
-pub fn quit(child: exec.Child, terminal: net.Conn) {
-  terminal.add("q".bytes)
-
-  // Read to the end, since it can't end while the terminal's buffer is full.
-  while tasks.limit_waits(10s, () => terminal.next()) is not none {}
-  if not exec.wait_for_end(child) is :exited(0) { panic("it didn't end cleanly") }
-}
-
-// Plays the program's output on `screen`, which is a terminal emulator, until that shows `text`.
-pub fn wait_for(terminal: net.Conn, edit screen: tui.Pane, text: Str) {
-  while not screen.frame(0).text().contains(text) {
-    output = tasks.limit_waits(30s, () => terminal.next()) catch _ { none }
-    _ = screen.push(output else panic("it didn't show {text}, but {screen.frame(0).text()}"))
-  }
-}
-
-// Runs a shell line, which has to succeed.
-pub fn shell(line: Str) {
-  io.save("line.sh", line)
-  ran = exec.run("sh line.sh", timeout: 60s)
-  if ran.output_if_ok() is none { panic("{line} failed") }
-}
+import ./watcher { Watcher, play, shell }
 
 // Runs a shell line that names a device as the capture. It has to be refused before the screen
 // opens, and leave the terminal's modes alone.
 fn expect_refused(line: Str) {
-  io.save("refused.sh", "was=$(stty -g)\n{line}\necho \"exit $?\"\n[ \"$(stty -g)\" = \"$was\" ]")
-  (child, terminal) = start("sh refused.sh")
+  refused = Watcher.new("was=$(stty -g)\n{line}\necho \"exit $?\"\n[ \"$(stty -g)\" = \"$was\" ]")
   var output = List<u8>()
-  while tasks.limit_waits(10s, () => terminal.next()) is some(more) {
+  while tasks.limit_waits(10s, () => refused.terminal.next()) is some(more) {
     output.extend(more)
     if output.has('\x1b') { panic("{line} opened the screen") }
   }
@@ -75,7 +20,7 @@ fn expect_refused(line: Str) {
     panic("{line} printed {output.utf8_lossy()}")
   }
 
-  if not exec.wait_for_end(child) is :exited(0) { panic("{line} changed the terminal's modes") }
+  if not refused.exits_with(0) { panic("{line} changed the terminal's modes") }
 }
 
 // One port has a single episode, newest frame first, and 490 others have 2,000 episodes each. The
@@ -104,17 +49,15 @@ fn try_names_of_keyboard() {
 }
 
 // Another terminal stands for a serial line, with its default settings. `serial` is a link to it.
-fn start_serial_line() -> (exec.Child, net.ConnId) {
-  io.save("serial.sh", "ln -sf $(tty) serial; printf ready; exec sleep 60")
-  (child, serial) = start("sh serial.sh")
-  var screen = tui.Pane.new(80, 24, 0)
-  wait_for(serial, edit screen, "ready")
-  (child, serial)
+fn start_serial_line() -> Watcher {
+  var serial = Watcher.new("ln -sf $(tty) serial; printf ready; exec sleep 60")
+  serial.wait_for("ready")
+  serial
 }
 
 fn try_other_devices() {
-  (child, serial) = start_serial_line()
-  serial.add("waiting\n".bytes)
+  serial = start_serial_line()
+  serial.press("waiting\n")
   for name in ["$(readlink serial)", "serial", "/dev/null"] {
     for feed in ["", "echo |"] {
       expect_refused("{feed} \"$PROGRAM\" --journal unmade {name}")
@@ -122,58 +65,53 @@ fn try_other_devices() {
   }
 
   shell(`[ ! -e unmade ] && [ "$(head -n 1 serial)" = waiting ]`)
-  _ = exec.stop(child, :term, 1s)
+  serial.stop(:term)
 }
 
 const readme: [u8] = embed "../README.md"
 
 // Follows README.md's first or second pair of commands for a serial line.
 fn try_serial_line(pair: Size, line_ending: Str) {
-  (holder, serial) = start_serial_line()
+  serial = start_serial_line()
   given = readme.utf8_lossy().replace("out/main", `"$PROGRAM"`)
-  commands = given.lines().filter(line => line.contains("/dev/ttyUSB0"))
-  io.save("piped.sh", commands[2 * pair..2 * pair + 2].join("\n").replace("/dev/ttyUSB0", "serial"))
-  (child, terminal) = start("sh piped.sh")
-  var screen = tui.Pane.new(80, 24, 0)
-  wait_for(terminal, edit screen, "live")
+  commands = given.lines().filter(line => line.contains("/dev/ttyUSB0"))[2 * pair..2 * pair + 2]
+  var console = Watcher.new(commands.join("\n").replace("/dev/ttyUSB0", "serial"))
+  console.wait_for("live")
   for line in ["1000 eth0 crc", "2000 eth1 crc \x15", "3000 eth2 crc"] {
-    serial.add("{line}{line_ending}".bytes)
+    serial.press("{line}{line_ending}")
   }
 
-  wait_for(terminal, edit screen, "3 ports  3 frames  gap 5000ms  live")
+  console.wait_for("3 ports  3 frames  gap 5000ms  live")
 
   // No other byte is taken for a key either.
   noise = List.filled_by(128, byte => u8(byte)).filter(byte => byte is not '\r' | '\n')
-  for byte in noise { serial.add("4000 eth3 crc {Char(byte)}{line_ending}".bytes) }
-  wait_for(terminal, edit screen, "4 ports  129 frames  gap 5000ms  live")
-  sent_back = tasks.limit_waits(200ms, () => serial.next()) catch _ { none }
+  for byte in noise { serial.press("4000 eth3 crc {Char(byte)}{line_ending}") }
+  console.wait_for("4 ports  129 frames  gap 5000ms  live")
+  sent_back = tasks.limit_waits(200ms, () => serial.terminal.next()) catch _ { none }
   if sent_back is not none { panic("something was sent back") }
-  _ = exec.stop(holder, :term, 1s)
-  _ = exec.stop(child, :term, 1s)
+  serial.stop(:term)
+  console.stop(:term)
 }
 
 fn expect_journal_refused(arguments: Str, reason: Str) {
-  io.save("refused.sh", "\"$PROGRAM\" --journal {arguments}; echo \"exit $?\"")
-  (_child, terminal) = start("sh refused.sh")
-  var screen = tui.Pane.new(80, 24, 0)
-  wait_for(terminal, edit screen, reason)
-  wait_for(terminal, edit screen, "exit 1")
+  var refused = Watcher.new("\"$PROGRAM\" --journal {arguments}; echo \"exit $?\"")
+  refused.wait_for(reason)
+  refused.wait_for("exit 1")
 }
 
 // The journal gets every frame of large.log, and the console that wrote it is killed.
 fn try_journal() {
-  io.save("journal.sh", `exec "$PROGRAM" --journal journal large.log`)
-  (child, terminal) = start("sh journal.sh")
-  var screen = tui.Pane.new(80, 24, 0)
-  wait_for(terminal, edit screen, "491 ports  1,000,000 frames")
+  line = `exec "$PROGRAM" --journal journal large.log`
+  var console = Watcher.new(line)
+  console.wait_for("491 ports  1,000,000 frames")
 
   // From the top of the list, this removes every port but flaky.
-  terminal.add("\x1b[H{"dy".repeat(490)}\reloose\r".bytes)
-  wait_for(terminal, edit screen, "Note: loose")
+  console.press("\x1b[H{"dy".repeat(490)}\reloose\r")
+  console.wait_for("Note: loose")
   expect_journal_refused("journal large.log", "another console is using it")
-  _ = exec.stop(child, :kill, 1s)
+  console.stop(:kill)
 
-  play("sh journal.sh", [
+  play(line, [
     ("", "Left out 980,000 removed frames."),
     ("", "0 open  1 acknowledged"),
     ("\r\r", "ack*  20,000 frames"),
@@ -189,23 +127,18 @@ fn try_journal() {
 fn try_journal_in_use(meanwhile: Str, expected: Str) {
   io.save("two.log", "0 eth0 crc\n0 eth1 crc\n")
   shell("rm -f j k linked")
-  io.save("two.sh", `exec "$PROGRAM" --journal $1 two.log`)
-  play("sh two.sh k", [("", "2 frames"), ("Eoptic\r", "Note: optic")])
-  (child, terminal) = start("sh two.sh j")
-  var screen = tui.Pane.new(80, 24, 0)
-  wait_for(terminal, edit screen, "2 frames")
-  terminal.add("Ecable\r".bytes)
-  wait_for(terminal, edit screen, "Note: cable")
+  play(`exec "$PROGRAM" --journal k two.log`, [("", "2 frames"), ("Eoptic\r", "Note: optic")])
+  var console = Watcher.new(`exec "$PROGRAM" --journal j two.log`)
+  console.take_steps([("", "2 frames"), ("Ecable\r", "Note: cable")])
   shell("sleep 0.1; {meanwhile}")
-  terminal.add("nEpatch\r".bytes)
-  wait_for(terminal, edit screen, expected)
-  quit(child, terminal)
+  console.press("nEpatch\r")
+  console.wait_for(expected)
+  console.quit()
 }
 
 fn main() {
-  program = settings.program("PROGRAM") else panic("PROGRAM isn't set")
   io.save("large.log", large_capture())
-  play("{program} large.log", [
+  play(`exec "$PROGRAM" large.log`, [
     ("", "491 ports  1,000,000 frames"),
     ("/flky\r", "Episodes of flaky"),
     ("\r\r", "20,000 frames in 19.999s: 20,000 crc"),
@@ -219,8 +152,8 @@ fn main() {
   try_journal_in_use("cp j backup; ln j linked", "0 open  2 acknowledged")
 
   // The feed keeps its pipe open with blank lines, until the program has gone.
-  io.save("live.sh", `(echo 0 eth0 crc; while sleep 0.1 && echo; do :; done) | "$PROGRAM"`)
-  play("sh live.sh", [("", "1 frame  gap 5000ms  live"), ("\ra", "0 open  1 acknowledged")])
+  live = `(echo 0 eth0 crc; while sleep 0.1 && echo; do :; done) | "$PROGRAM"`
+  play(live, [("", "1 frame  gap 5000ms  live"), ("\ra", "0 open  1 acknowledged")])
 
   // Standard input isn't the keyboard here either, though a file is named.
   io.save("small.log", "0 eth0 crc\n")
@@ -229,8 +162,7 @@ fn main() {
     `echo 1 other crc | "$PROGRAM" small.log`,
     `cat small.log | "$PROGRAM" /dev/stdin`,
   ] {
-    io.save("named.sh", line)
-    play("sh named.sh", [("", "1 frame  gap 5000ms  ended"), ("\r\r", "Episode of eth0")])
+    play(line, [("", "1 frame  gap 5000ms  ended"), ("\r\r", "Episode of eth0")])
   }
 
   try_names_of_keyboard()
