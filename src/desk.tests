@@ -15,6 +15,9 @@ pub const page_up = "\x1b[5~"
 pub const page_down = "\x1b[6~"
 pub const escape = "\x1b"
 
+// The widths that tests with generated input try.
+pub type Columns = Int where 40 <= it <= 130
+
 pub data Desk { app: App, session: ui.Session }
 
 pub fn Desk.new(capture: Str, take journal: Journal? = none) -> Desk {
