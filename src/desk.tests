@@ -15,6 +15,15 @@ pub const page_up = "\x1b[5~"
 pub const page_down = "\x1b[6~"
 pub const escape = "\x1b"
 
+// A capture in which eth2 has one episode, and eth10 has three.
+pub const two_ports = """
+  0 eth10 crc
+  1000 eth10 crc len=64
+  1500 eth2 framing
+  2001 eth10 framing
+  9000 eth10 crc
+  """
+
 // The widths that tests with generated input try.
 pub type Columns = Int where 40 <= it <= 130
 
