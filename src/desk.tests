@@ -57,3 +57,10 @@ pub fn Desk.shows(edit self, text: Str) -> Bool { @render().text().contains(text
 pub fn Desk.counts(edit self) -> Text { counts_in(@render().text()) }
 
 pub fn Desk.states(edit self) -> Text { states_in(@render().text()) }
+
+// Returns the rows between the lists and the key help.
+pub fn Desk.rows_under_lists(edit self) -> List<Text> {
+  under = @render().text().split_text("╯\n").last() else panic("the screen is empty")
+  rows = under.lines().map(row => Text(row.trim_end()))
+  copy rows[..rows.find_where(row => row.contains("a ack")) else panic("it has no key help")]
+}

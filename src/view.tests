@@ -1,4 +1,3 @@
-import ../test/sample { sample_log }
 import ./desk { Desk, down, escape, left, page_down, page_up, right, two_ports, up }
 import ./frame { Problem }
 import ./screen_text { squeezed }
@@ -153,198 +152,6 @@ test "the key help has e and u wherever it has a" {
   var desk = Desk.new(two_ports)
   desk.press(each("\r", "\r\r"))
   expect desk.shows("a ack  e explain  u reopen") and desk.shows("q quit")
-}
-
-// Returns the rows between the lists and the key help.
-fn rows_under_lists(edit desk: Desk) -> List<Text> {
-  under = desk.render().text().split_text("╯\n").last() else panic("the screen is empty")
-  rows = under.lines().map(row => Text(row.trim_end()))
-  copy rows[..rows.find_where(row => row.contains("a ack")) else panic("it has no key help")]
-}
-
-test "frames that come while a note is typed get neither it nor the acknowledgement" {
-  var desk = Desk.new("0 eth0 crc\n2000 eth0 crc")
-  desk.press("\recable\r{down}eoptic")
-  desk.receive("1000 eth0 crc")
-  expect desk.shows("3 frames") and desk.shows("│ optic ")
-  desk.press("\r")
-  for (keys, state, rows) in [
-    ("", "open*", 1),
-    ("a", "ack*", 1),
-    ("eoops{escape}", "ack*", 1),
-    ("u", "open*", 1),
-    ("e\r", "ack", 0),
-  ] {
-    desk.press(keys)
-    expect desk.selected() == "{state} 1970-01-01 00:00:00.000 2.000s 3"
-    expect rows_under_lists(edit desk) == List.filled(rows, Text("Note: cable; optic"))
-  }
-}
-
-test "a note doesn't reach an episode that's joined to its own while it's typed" {
-  var desk = Desk.new("0 eth0 crc\n2000 eth0 crc\n2000 eth0 crc")
-  (keys, noted): (Str, List<Bool>) =
-    each(("", [true, false, false, false]), (down, [false, true, true, false]))
-  desk.press("\r{keys}eoptic")
-  desk.receive("1000 eth0 crc")
-  desk.press("\r")
-  port = desk.app.network.ports["eth0"]
-  expect port.marks.map(mark => mark.note is not none) == noted
-  expect port.marks.map(mark => mark.is_acknowledged) == noted
-}
-
-test "nothing moves the selection while the box is open" {
-  var desk = Desk.new(two_ports)
-  desk.press("n\r{each("e", "E")}")
-
-  // The last three are a click on a port, a click on an episode and the wheel.
-  desk.press(
-    each(
-      down,
-      page_down,
-      "\t",
-      "\x1b[<0;3;4M\x1b[<0;3;4m",
-      "\x1b[<0;75;5M\x1b[<0;75;5m",
-      "\x1b[<65;75;5M",
-    )
-  )
-  desk.press("cable\r")
-  expect desk.selected() == "ack* 1970-01-01 00:00:00.000 1.000s 2"
-}
-
-test "every printable key types in the box, and Backspace erases" {
-  var desk = Desk.new(two_ports)
-  typed = "{List.filled_by(94, index => "{Char(u8(index + 33))}").join("")} é港"
-  desk.session.resize((120, 14))
-  desk.press("{each("\r", "\r\r")}e{typed}x\x7f\r")
-  expect rows_under_lists(edit desk) == ["Note: {typed}"] and desk.shows("ack*")
-  expect not desk.session.has_quit() and desk.shows("3 open  1 acknowledged")
-}
-
-test "the box opens empty, and a note loses the spaces at its ends" {
-  var desk = Desk.new(two_ports)
-  desk.press("\reold\rehalf typed{escape}")
-  (typed, rows): (Str, List<Text>) =
-    each(("  bent  pin ", ["Note: bent  pin"]), ("   ", []), ("\u{3000}\u{a0}", []))
-  desk.press("e{typed}\r")
-  expect rows_under_lists(edit desk) == rows and desk.shows("ack*") == not rows.is_empty()
-}
-
-test "notes are listed once each, in the order of the frames and not of their arrival" {
-  var desk = Desk.new("4000 e crc\n2000 e crc\n6000 e crc\n0 e crc")
-  desk.press("\reoptic\r{down}ecable\r{down}eoptic\r{down}ebend\r{each("", "\r")}")
-  desk.receive("5000 e crc")
-  expect rows_under_lists(edit desk) == ["Note: optic; bend"]
-  desk.receive("1000 e crc\n3000 e crc")
-  expect rows_under_lists(edit desk) == ["Note: optic; cable; bend"]
-}
-
-test "a note gets up to three rows, and ends in an ellipsis if it's cut" {
-  var desk = Desk.new(two_ports)
-  (note, count, is_cut) = each(
-    ("word ".repeat(20), 2, false),
-    ("word ".repeat(47), 3, false),
-    ("word ".repeat(48), 3, true),
-    ("x".repeat(300), 3, true),
-    ("港".repeat(150), 3, true),
-  )
-
-  desk.press("{each("\r", "\r\r")}e\x1b[200~{note}\x1b[201~\r")
-  rows = rows_under_lists(edit desk)
-  expect rows.size == count
-    and rows[0].starts_with("Note:")
-    and rows[count - 1].ends_with("…") == is_cut
-}
-
-// Gi1/0/7 is selected, and has two episodes at this gap.
-fn desk_with_sample_log() -> Desk {
-  var desk = Desk.new("")
-  desk.app = App.new(5000)
-  desk.receive(sample_log.utf8_lossy())
-  desk
-}
-
-test "E explains the port's open episodes, and leaves the selection where it was" {
-  var desk = Desk.new(two_ports)
-  (keys, selected) = each(("", "eth10 0 3"), ("\r{down}", "ack* 1970-01-01 00:00:02.001 0ms 1"))
-  desk.press("n{keys}")
-  before = copy desk.app.selection
-  desk.press("E")
-  expect desk.shows("╭ Explain all ")
-  desk.press("  bent  pinx\x7f \r")
-  expect desk.shows("1 open  3 acknowledged") and desk.render().text().count("ack* ") == 3
-  expect desk.shows("\nNote: bent  pin") and not desk.shows("Explain all")
-  expect desk.selected() == selected and desk.app.selection == before
-  desk.press("p")
-  expect desk.shows("open  1970-01-01 00:00:01.500") and not desk.shows("Note:")
-}
-
-test "E leaves an acknowledged episode without a note" {
-  var desk = desk_with_sample_log()
-  desk.press("\ra{down}Eoptic\r")
-  expect desk.shows("3 open  2 acknowledged") and rows_under_lists(edit desk) == ["Note: optic"]
-  expect desk.selected() == "ack* 2027-01-07 10:04:10.700 700ms 3"
-  desk.press(up)
-  expect desk.selected() == "ack 2027-01-07 10:00:00.120 6.830s 4" and not desk.shows("Note:")
-}
-
-test "E leaves the notes of an open episode's acknowledged frames" {
-  var desk = Desk.new("0 eth0 crc")
-  desk.press("\recable\r")
-  desk.receive("500 eth0 crc")
-  (typed, notes) = each(("optic", "Note: cable; optic"), ("", "Note: cable"))
-  desk.press("E{typed}\r")
-  expect desk.shows("0 open  1 acknowledged") and rows_under_lists(edit desk) == [Text(notes)]
-}
-
-test "Esc cancels E, and a blank note clears those of the open frames" {
-  var desk = desk_with_sample_log()
-  desk.press("\recable\ru")
-  expect desk.selected().starts_with("open* ")
-  desk.press("Eoops{escape}")
-  expect desk.shows("5 open  0 acknowledged") and rows_under_lists(edit desk) == ["Note: cable"]
-  desk.press("E  \r")
-  expect desk.shows("3 open  2 acknowledged") and desk.render().text().count("│ack   2027") == 2
-  expect not desk.shows("Note:")
-}
-
-test "u takes back one of the episodes that E explained" {
-  var desk = Desk.new(two_ports)
-  desk.press("nEcable\r\r{down}u")
-  expect desk.shows("2 open  2 acknowledged") and desk.selected().starts_with("open* ")
-}
-
-test "E leaves open the frames that come while its note is typed, and later ones" {
-  var desk = Desk.new("0 eth1 crc\n2000 eth1 crc\n5000 eth1 crc")
-  desk.press("Ecable")
-  desk.receive("1000 eth1 crc\n9000 eth1 crc\n0 eth0 crc")
-  desk.press("\r")
-  expect desk.shows("3 open  1 acknowledged") and desk.selected() == "eth1 2 1"
-  desk.receive("5500 eth1 crc")
-  expect desk.selected() == "eth1 3 0"
-}
-
-test "E opens no box among frames, with no ports, with no open episode or while d asks" {
-  var desk = Desk.new(two_ports)
-  desk.press(each("\r\r", "dydy", "\ra", "E\r", "d"))
-  before = desk.render().text()
-  desk.press("E")
-  expect desk.render().text() == before and desk.app.draft is none
-}
-
-test "E types in the jump box, and in either box for a note" {
-  var desk = Desk.new(two_ports)
-  (keys, title) = each(("/", "╭ Jump"), ("\re", "╭ Explain ─"), ("E", "╭ Explain all ─"))
-  desk.press("{keys}EE")
-  expect desk.shows("│ EE ") and desk.shows(title)
-}
-
-test "the key help has E wherever it has d" {
-  var desk = Desk.new(two_ports)
-  (keys, is_listed) = each(("", true), ("\r", true), ("\r\r", false), ("dydy", false))
-  desk.press(keys)
-  expect desk.shows("d remove") == is_listed and desk.shows("E explain all") == is_listed
-  expect desk.shows("q quit")
 }
 
 test "a does nothing in the list of ports" {
