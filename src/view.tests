@@ -1,3 +1,4 @@
+// The header, the warnings, and moving among ports and episodes.
 import ./desk { Desk, down, escape, left, page_down, page_up, right, two_ports, up }
 import ./frame { Problem }
 import ./screen_text { squeezed }
@@ -5,6 +6,12 @@ import ./screen_text { squeezed }
 test "the header counts the episodes of every port" {
   var desk = Desk.new(two_ports)
   expect desk.shows("4 open") and desk.shows("2 ports  5 frames  gap 1000ms")
+}
+
+test "a narrow header keeps its counts and the feed's state" {
+  var desk = Desk.new(two_ports)
+  desk.session.resize((40, 10))
+  expect desk.shows("4 open  0 acknowledged") and desk.shows("live")
 }
 
 test "bad lines are counted, and the first is explained" {
@@ -105,116 +112,10 @@ test "the selection stays in sight in a list that's longer than the screen" {
   expect desk.selected() == "open 1970-01-01 00:00:00.000 0ms 1"
 }
 
-test "a acknowledges the selected episode, until it gets another frame" {
-  var desk = Desk.new(two_ports)
-  desk.press("n{right}{down}aa")
-  expect desk.shows("3 open  1 acknowledged")
-  expect desk.selected() == "ack 1970-01-01 00:00:02.001 0ms 1"
-  desk.receive("2500 eth10 crc")
-  expect desk.shows("4 open  0 acknowledged")
-}
-
-test "a in the list of frames acknowledges the opened episode, even if its row has changed" {
-  var desk = Desk.new(two_ports)
-  desk.press("n\r{down}\r")
-  desk.receive(each("", "-5000 eth10 crc\n0 eth1 crc"))
-  desk.press("a")
-  expect desk.shows("ack  1 frame in 0ms: 1 framing") and desk.shows(" 1 acknowledged")
-  desk.press(escape)
-  expect desk.selected() == "ack 1970-01-01 00:00:02.001 0ms 1"
-}
-
-test "the list of ports counts each one's open and acknowledged episodes" {
-  var desk = Desk.new(two_ports)
-  desk.press("n{right}a{down}a{left}")
-  expect desk.selected() == "eth10 1 2"
-  desk.receive("0 eth10 crc")
-  expect desk.selected() == "eth10 2 1"
-  desk.press(up)
-  expect desk.selected() == "eth2 1 0"
-}
-
-test "u takes back the selected episode's acknowledgement, from either list" {
-  var desk = Desk.new(two_ports)
-  desk.press("n\ra{down}a{each("", "\r")}uu")
-  expect desk.shows("3 open  1 acknowledged")
-  desk.press(escape)
-  expect desk.shows("ack   1970-01-01 00:00:00.000") and desk.shows("open  1970-01-01 00:00:02.001")
-}
-
-test "e and u do nothing in the list of ports" {
-  var desk = Desk.new(two_ports)
-  desk.press("\ra{left}ue")
-  expect desk.shows("3 open  1 acknowledged") and not desk.shows("Explain")
-}
-
-test "the key help has e and u wherever it has a" {
-  var desk = Desk.new(two_ports)
-  desk.press(each("\r", "\r\r"))
-  expect desk.shows("a ack  e explain  u reopen") and desk.shows("q quit")
-}
-
-test "a does nothing in the list of ports" {
-  var desk = Desk.new(two_ports)
-  desk.press("a")
-  expect desk.shows("4 open  0 acknowledged")
-}
-
-test "a port starts at its first open episode" {
-  var desk = Desk.new(two_ports)
-  desk.press("n{right}apn")
-  expect desk.selected() == "open 1970-01-01 00:00:02.001 0ms 1"
-}
-
-test "a port with no open episode starts at its first" {
-  var desk = Desk.new(two_ports)
-  desk.press("n{right}a{down}a{down}apn")
-  expect desk.selected() == "ack 1970-01-01 00:00:00.000 1.000s 2"
-}
-
 test "a capture can't send control characters to the terminal" {
   var desk = Desk.new("1 e\x1b[2J k\x07 d\x1b]0;title")
   desk.press(each("", "\r\r"))
   expect desk.shows("of e?[2J") and not desk.shows(escape) and not desk.shows("\x07")
-}
-
-test "d asks before it removes a port" {
-  var desk = Desk.new(two_ports)
-  desk.press("n{right}ad")
-  expect desk.shows("Its 3 episodes and 4 frames go with it.")
-  desk.press(each("n", escape))
-  expect desk.shows("3 open  1 acknowledged") and not desk.shows("Remove this port?")
-  desk.press("dy")
-  expect desk.shows("1 open  0 acknowledged") and desk.shows("Episodes of eth2")
-}
-
-test "the port that was asked about is removed, even if another has taken its row" {
-  var desk = Desk.new(two_ports)
-  desk.press("d")
-  desk.receive("5 eth1 crc")
-  desk.press("y")
-  expect desk.app.network.names == ["eth1", "eth10"] and desk.shows("Episodes of eth10")
-}
-
-test "a removal selects the next port, or the one before if it was the last" {
-  var desk = Desk.new("0 a crc\n0 b crc\n0 c crc\n0 d crc\n0 e crc")
-  (row, neighbor) = each((0, "b"), (1, "c"), (2, "d"), (3, "e"), (4, "d"))
-  desk.press("{"n".repeat(row)}dy")
-  expect desk.selected() == "{neighbor} 1 0"
-}
-
-test "the last port can be removed, and the next to report is selected" {
-  var desk = Desk.new(two_ports)
-  desk.press("dydy")
-  expect desk.shows("No port has any errors.") and desk.shows("0 open  0 acknowledged")
-  desk.receive("5 eth2 crc")
-  expect desk.selected() == "eth2 1 0"
-}
-
-test "a narrow header keeps its counts and the feed's state" {
-  var desk = Desk.new(two_ports)
-  desk.session.resize((40, 10))
-  expect desk.shows("4 open  0 acknowledged") and desk.shows("live")
 }
 
 type Side = Int where 1 <= it <= 100
