@@ -13,7 +13,7 @@ type Step =
 
 const gap = 3
 
-data Seen { port_name: Text, at: Int, is_explained: Bool = false }
+data Seen { port_name: Text, at: Int, is_acknowledged: Bool = false }
 
 // A port's frames in order of time, split wherever it was quiet for longer than the gap.
 fn model_episodes(model: [Seen], name: Str) -> List<List<Seen>> {
@@ -36,10 +36,10 @@ fn expect_same(app: App, model: [Seen]) {
     for row, frames in episodes {
       times = port.members(row).map(id => Int(port.frames.at(id).at)).sorted()
       expect times == frames.map(seen => seen.at)
-      is_explained = frames.all(seen => seen.is_explained)
-      expect port.episode(row).is_acknowledged == is_explained
+      is_acknowledged = frames.all(seen => seen.is_acknowledged)
+      expect port.episode(row).is_acknowledged == is_acknowledged
       total += 1
-      acknowledged += Int(is_explained)
+      acknowledged += Int(is_acknowledged)
     }
   }
 
@@ -69,7 +69,7 @@ test "the console agrees with a plain list of frames" (steps: List<Step>) {
         for frames in model_episodes(model, selection.port_name) {
           if not frames.any(seen => seen.at == selection.at) { continue }
           for edit seen in model {
-            if frames.has(seen) { seen.is_explained = step is :acknowledge }
+            if frames.has(seen) { seen.is_acknowledged = step is :acknowledge }
           }
         }
       }

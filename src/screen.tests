@@ -70,7 +70,7 @@ data Seen {
   at: Millis,
   kind: Kind,
   line: Int,
-  is_explained: Bool = false,
+  is_acknowledged: Bool = false,
   note: Text = "",
 }
 
@@ -110,7 +110,7 @@ fn Model.episodes_of(self, name: PortName) -> List<List<Seen>> {
   episodes
 }
 
-fn is_explained(episode: [Seen]) -> Bool { episode.all(one => one.is_explained) }
+fn is_acknowledged(episode: [Seen]) -> Bool { episode.all(one => one.is_acknowledged) }
 
 fn Model.frame(self) -> Seen {
   @seen.first_where(one => one.line == @selected_line) else panic("nothing is selected")
@@ -136,7 +136,7 @@ fn Model.select(edit self, place: Place, row: Int) {
   chosen = match place {
     :ports => {
       episodes = @episodes_of(nearest(@ports(), row))
-      episodes[episodes.find_where(episode => not is_explained(episode)) else 0][0]
+      episodes[episodes.find_where(episode => not is_acknowledged(episode)) else 0][0]
     }
     :episodes => nearest(@episodes(), row)[0]
     :frames => nearest(@episode(), row)
@@ -177,12 +177,13 @@ pub fn Model.press(edit self, key: Key) {
     (:a | :u, :episodes | :frames) => {
       episode = @episode()
       for edit one in @seen {
-        if episode.has(one) { one.is_explained = key is :a }
+        if episode.has(one) { one.is_acknowledged = key is :a }
       }
     }
     (:e, :episodes | :frames) => @draft = Draft { lines: @episode().map(one => one.line) }
-    (:capital_e, :ports | :episodes) if not @episodes().all(episode => is_explained(episode)) => {
-      open = @episodes().flat_map(episode => episode.filter(one => not one.is_explained))
+    (:capital_e, :ports | :episodes)
+        if not @episodes().all(episode => is_acknowledged(episode)) => {
+      open = @episodes().flat_map(episode => episode.filter(one => not one.is_acknowledged))
       @draft = Draft { lines: open.map(one => one.line), is_for_port: true }
     }
     (:n, :ports | :episodes) => @move(:ports, @row(:ports) + 1)
@@ -199,7 +200,7 @@ fn Model.type_in_box(edit self, key: Key) {
     :escape => return
     :enter => {
       for edit one in @seen {
-        if draft.lines.has(one.line) { (one.is_explained, one.note) = (true, whole) }
+        if draft.lines.has(one.line) { (one.is_acknowledged, one.note) = (true, whole) }
       }
 
       return
@@ -236,7 +237,7 @@ pub fn Model.arrive_together(edit self, batch: [Arrival]) {
 
 fn state_word(episode: [Seen]) -> Text {
   star = if episode.any(one => one.note != "") { "*" } else { "" }
-  if is_explained(episode) { "ack{star}" } else { "open{star}" }
+  if is_acknowledged(episode) { "ack{star}" } else { "open{star}" }
 }
 
 fn note_rows(episode: [Seen]) -> List<Text> {
@@ -254,8 +255,8 @@ fn Model.rows(self, place: Place) -> List<Text> {
   match place {
     :ports => @ports().map(name => {
       episodes = @episodes_of(name)
-      explained = episodes.count(episode => is_explained(episode))
-      "{name.name} {episodes.size - explained} {explained}"
+      acknowledged = episodes.count(episode => is_acknowledged(episode))
+      "{name.name} {episodes.size - acknowledged} {acknowledged}"
     })
     :episodes => @episodes().map(episode => {
       "{state_word(episode)} {words.timestamp(episode[0].at)} {length_of(episode)} {episode.size}"
@@ -273,10 +274,10 @@ fn Model.rows(self, place: Place) -> List<Text> {
 
 fn Model.header(self) -> Text {
   episodes = @ports().flat_map(name => @episodes_of(name))
-  explained = episodes.count(episode => is_explained(episode))
+  acknowledged = episodes.count(episode => is_acknowledged(episode))
   ports = @ports().size.with_noun("port", "ports")
   frames = @seen.size.with_noun("frame", "frames")
-  "{episodes.size - explained} open {explained} acknowledged {ports} {frames} gap {gap}ms live"
+  "{episodes.size - acknowledged} open {acknowledged} acknowledged {ports} {frames} gap {gap}ms live"
 }
 
 fn summary_of(episode: [Seen]) -> Text {
