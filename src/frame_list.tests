@@ -111,6 +111,17 @@ test "the selected frame's full text is under the list" {
   expect desk.shows("runt {padding} beta") and not desk.shows("alpha")
 }
 
+test "a frame's text gets four rows, and ends in an ellipsis if it's cut" {
+  var desk = Desk.new("0 eth0 crc{" word".repeat(100)} end")
+  desk.session.resize((80, 24))
+  desk.press("\r\r")
+  lines = desk.render().text().lines().map(line => Text(line.replace("│", "").trim()))
+  bottom = lines.find_where(line => line.starts_with("╰")) else panic("it has no panel")
+  rows = lines[bottom - 4..bottom]
+  expect lines[bottom - 5].starts_with("──") and rows[0].starts_with("crc word")
+  expect rows[3].ends_with("…") and not rows.any(row => row.contains("end"))
+}
+
 test "bytes that aren't UTF-8 are shown as replacement characters" {
   var desk = Desk.new("")
   desk.app.receive([:line(concat(["1 eth0 k", [0xfe], " a", [0xff]]))])

@@ -22,6 +22,19 @@ test "a port's whole name goes to that port, though another differs only in case
   expect desk.selected() == "{name} 1 0"
 }
 
+test "a jump ignores accents, and case unless a capital is typed" {
+  names: List<Str> = ["Gi1/0/7", "gi2/0/7", "café1", "Te1/1/1"]
+  var desk = Desk.new(names.map(name => "0 {name} crc").join("\n"))
+  desk.session.resize((80, 24))
+  (typed, listed): (Str, List<Str>) =
+    each(("gi", ["Gi1/0/7", "gi2/0/7"]), ("Gi", ["Gi1/0/7"]), ("GI", []), ("cafe", ["café1"]))
+  desk.press("/{typed}")
+
+  // Only the box has a space between its border and a name.
+  expect names.filter(name => desk.shows("│ {name} ")) == listed
+  expect desk.shows("No port matches.") == listed.is_empty()
+}
+
 // There are few of these, so that names are often alike, or part of one another.
 table NamePart | text: Str {
   small        | "e"

@@ -7,7 +7,7 @@ import unix { FakeTerminal }
 import extra/tui
 import ../test/sample { sample_log }
 import ./screen { Arrival, Arrivals, Key, Model, Route, expect_same }
-import ./screen_text { screen_after, squeezed }
+import ./screen_text { counts_in, screen_after, squeezed }
 import ./terminal_log { Glass, Record, SlowScreen }
 import ./words
 
@@ -119,6 +119,12 @@ test "--gap sets the quiet gap, which is otherwise five seconds" {
 test "a gap that isn't a count of milliseconds is refused" {
   run_as_written()
   Env.arguments.push(each("--gap=-1", "--gap=soon"))
+  expect main() == 2
+}
+
+test "a second FILE is refused" {
+  run_as_written()
+  Env.arguments.push("errors.log")
   expect main() == 2
 }
 
@@ -346,6 +352,28 @@ test "a byte-order mark and a very long line are read, and a cut-off line is rep
   Stdin.after(1s, "q")
   expect main() == 0 and last_screen().contains("2 frames")
   expect last_screen().contains("Skipped 1 bad line. Line 4: expected TIME PORT KIND")
+}
+
+test "any whole number that starts a line is taken for milliseconds" {
+  run_as_written()
+  hour = "1799316000 eth0 crc\n1799317800 eth0 crc\n1799319600 eth0 crc\n"
+  Fs.files["errors.log"] = concat([hour, "12 packets captured\n"])
+  Stdin.after(1s, "q")
+  expect main() == 0
+  screen = squeezed(last_screen())
+  expect counts_in(screen) == "2 open 0 acknowledged 2 ports 4 frames"
+  expect screen.contains("│eth0 1 0 ││open 1970-01-21 19:48:36.000 3.600s 3 │ │packets 1 0 │")
+  expect not screen.contains("Skipped")
+}
+
+test "a capture with only bad lines has no errors, and a warning" {
+  run_as_written()
+  Fs.files["errors.log"] = concat(["Jan 7 10:00:00 link down\n".repeat(3)])
+  Stdin.after(1s, "q")
+  expect main() == 0
+  screen = last_screen()
+  expect screen.contains("No port has any errors.")
+  expect screen.contains("Skipped 3 bad lines. Line 1: the time isn't milliseconds or RFC 3339")
 }
 
 test "README.md's first example shows the sample capture" {

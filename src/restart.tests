@@ -229,6 +229,14 @@ test "a journal from before E opens with all of its work, and can be added to" w
   })
 }
 
+test "the same work is written in the same bytes as it was then" with scenarios {
+  with_sample(() => {
+    console = start("--journal j sample.log")
+    press(console, "\recable\ru{down}anndy")
+    expect read_file("j") == earlier_journal
+  })
+}
+
 fn expect_refused(arguments: Str, reason: Str) {
   console = start_command(arguments, has_terminal: true)
   expect console.wait_for_exit(1s) == 1
@@ -256,6 +264,18 @@ test "a file that can't be the journal is refused before the screen opens" with 
     expect read_file_bytes("sample.log") == sample_log and read_file("missing.log") is none
     expect read_file("empty.log") == "" and read_file("other.log") == "0 eth0 crc\n"
     expect read_file("damaged") == damaged
+  })
+}
+
+test "a capture is read up to the size that it had before the journal was opened" with scenarios {
+  with_sample(() => {
+    set_disk_fault(:slow(5s))
+    console = start_command("--journal j sample.log", has_terminal: true)
+    expect becomes_true(1m, () => read_file("j") is not none) and not shows(console, "open")
+    main_host()
+      .edit_disk(disk => disk.write_file("sample.log", concat([sample_log, "1 late crc\n"])))
+    wait(1m)
+    expect shows(console, "3 ports 11 frames gap 5000ms ended")
   })
 }
 

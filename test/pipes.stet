@@ -96,8 +96,43 @@ fn try_pipes_that_end() {
   }
 }
 
+// The same frame comes twice in each of two runs, and only its first coming is explained.
+fn try_journal_with_pipe() {
+  shell("rm -f p; mkfifo p")
+  (line, report) = (`exec "$PROGRAM" --journal j p`, `echo "1000 eth0 crc" > p`)
+  var first = Watcher.new(line)
+  first.after(report, "1 port  1 frame ")
+  first.take_steps([("\recable\r", "ack*")])
+  first.after(report, "1 port  2 frames")
+  first.wait_for("open*")
+  first.quit()
+
+  var second = Watcher.new(line)
+  second.after(report, "ack*")
+  second.wait_for("Note: cable")
+  second.after(report, "open*")
+
+  // It keeps to the pipe that it opened, so a new one's writer waits until `timeout` ends it.
+  shell("rm p; mkfifo p; timeout 1 sh -c '{report}'; [ $? = 124 ]")
+
+  // The key is there to have the screen read again.
+  second.take_steps([("\r\r", "Episode of eth0"), ("", "1 port  2 frames  gap 5000ms  live")])
+  second.quit()
+}
+
+// FILE is the pipe's own name, so it doesn't end as standard input does.
+fn try_pipe_that_is_also_input() {
+  shell("rm -f p; mkfifo p")
+  var console = Watcher.new(`echo 0 eth0 crc > p & exec "$PROGRAM" p < p`)
+  console.wait_for("1 frame  gap 5000ms  live")
+  console.after("sleep 0.1; echo 0 eth1 crc > p", "2 frames  gap 5000ms  live")
+  console.quit()
+}
+
 fn main() {
   try_pipes_that_end()
   try_random_writers(1)
   try_writers_in_turn()
+  try_journal_with_pipe()
+  try_pipe_that_is_also_input()
 }

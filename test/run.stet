@@ -3,6 +3,7 @@
 // beside a real keyboard, that keyboard's names and a serial line.
 import io
 import tasks
+import ./sample { sample_log }
 import ./watcher { Watcher, play, shell }
 
 // Runs a shell line that names a device as the capture. It has to be refused before the screen
@@ -136,6 +137,35 @@ fn try_journal_in_use(meanwhile: Str, expected: Str) {
   console.quit()
 }
 
+fn try_moved_journal() {
+  io.save("sample.log", sample_log)
+  shell("rm -f j")
+  var console = Watcher.new(`exec "$PROGRAM" --journal j sample.log`)
+  console.wait_for("ended")
+  shell("mv j away")
+  console.take_steps([
+    ("Ecable\r", "Not saved: it has changed since it was read"),
+    ("", "5 open  0 acknowledged"),
+    // The box has closed, and the next one starts empty.
+    ("Enew", "│ new "),
+    ("\r\r\r", "Episode of Gi1/0/7"),
+  ])
+
+  console.quit()
+}
+
+fn try_capture_that_grows() {
+  io.save("copy.log", sample_log)
+  var console = Watcher.new(`exec "$PROGRAM" copy.log`)
+  console.wait_for("ended")
+  shell("echo 1 late crc >> copy.log; sleep 0.2")
+  console.take_steps([
+    ("\r\r", "Episode of Gi1/0/7"),
+    ("", "3 ports  11 frames  gap 5000ms  ended"),
+  ])
+  console.quit()
+}
+
 fn main() {
   io.save("large.log", large_capture())
   play(`exec "$PROGRAM" large.log`, [
@@ -150,6 +180,8 @@ fn main() {
   try_journal_in_use("cp k j", "Not saved:")
   try_journal_in_use("touch -r j k; cp -p k j", "Not saved:")
   try_journal_in_use("cp j backup; ln j linked", "0 open  2 acknowledged")
+  try_moved_journal()
+  try_capture_that_grows()
 
   // The feed keeps its pipe open with blank lines, until the program has gone.
   live = `(echo 0 eth0 crc; while sleep 0.1 && echo; do :; done) | "$PROGRAM"`
@@ -165,6 +197,7 @@ fn main() {
     play(line, [("", "1 frame  gap 5000ms  ended"), ("\r\r", "Episode of eth0")])
   }
 
+  shell(`"$PROGRAM" --help > help && grep -qxF 'usage: episodes [options] [FILE]' help`)
   try_names_of_keyboard()
   try_other_devices()
   try_serial_line(0, "\r\n")
