@@ -15,6 +15,8 @@ import ./network {
 }
 import ./notes { Notes }
 
+part app_proofs
+
 // A port, and a time within one of its episodes. Unlike a row's number, these mean the same
 // episode after new frames have added others or joined it to its neighbor.
 pub data Selection { port_name: Text, at: Millis }
@@ -47,6 +49,16 @@ pub type App {
 spec fn is_at_a_frame(network: Network, selection: Selection) -> Bool {
   network.ports.get(selection.port_name) is some(port)
     and history.has_frame_at(port.frames.values, selection.at)
+}
+
+// No port has changed, and the same episode is selected.
+spec fn only_looks(was: App, now: App) -> Bool {
+  identical(now.network, was.network) and now.selection == was.selection
+}
+
+// The action wasn't taken, and the screen has a reason to give.
+spec fn is_refused(was: App, now: App) -> Bool {
+  only_looks(was, now) and was.journal is not none and now.journal?.failure is not none
 }
 
 pub fn App.new(gap: QuietGap, take journal: Journal? = none) -> App {
@@ -137,11 +149,6 @@ spec fn admitted(journal: Journal?, report: Report) -> (Frame, Mark)? {
 
 spec fn counted(feed: Feed, network: Network, journal: Journal?) -> Int {
   total_frames(network) + feed.bad_line_count + (journal?.ledger.left_out_count else 0)
-}
-
-// The action wasn't taken, and the screen has a reason to give.
-spec fn is_refused(was: App, now: App) -> Bool {
-  only_looks(was, now) and was.journal is not none and now.journal?.failure is not none
 }
 
 // Returns the selected port's history.
@@ -283,69 +290,6 @@ pub fn App.finish_draft(edit self) {
   @mark(draft.frames, :explain(note_from(draft.typed)))
 }
 
-// These two go through a whole explanation, with any arrivals while its note is typed. They're only
-// here for their claims, which are about what the steps do together.
-
-// An error that arrives after the choice is left as it came, whatever is being explained.
-pub fn spares_later_frames(
-  take app: App,
-  is_for_port: Bool,
-  meanwhile: [News],
-  take typed: Text,
-) -> ProofOnly<Bool> {
-  require app.draft is none and app.selection is not none
-  claim result
-
-  name = copy app.selection?.port_name else panic("a port is selected")
-  spec at_choice = app.network.ports[name]
-  if is_for_port { app.start_port_draft() } else { app.start_draft() }
-  app.receive(meanwhile)
-  if edit app.draft is some(draft) { draft.typed = typed }
-  spec at_enter = app.network.ports[name]
-  prove history.only_gains(at_choice, at_enter)
-  prove if app.draft is some(draft) {
-    every id in draft.frames { at_choice.frames.has(id) }
-  }
-
-  app.finish_draft()
-  proof_only(history.keeps_marks_of_later_frames(at_choice, at_enter, app.network.ports[name]))
-}
-
-// Explaining all of a port never replaces an acknowledged frame's note. Unless it's refused, it
-// leaves an episode open only for a frame that arrived after the choice.
-pub fn explains_earlier_frames(
-  take app: App,
-  meanwhile: [News],
-  take typed: Text,
-) -> ProofOnly<Bool> {
-  require app.draft is none and app.port() is some(port) and port.open_count() > 0
-  claim result
-
-  name = copy app.selection?.port_name else panic("a port is selected")
-  spec at_choice = app.network.ports[name]
-  app.start_port_draft()
-  app.receive(meanwhile)
-  if edit app.draft is some(draft) { draft.typed = typed }
-  spec at_enter = app
-  prove history.only_gains(at_choice, app.network.ports[name])
-  prove app.draft is some(draft) and every id: Id<Frame> {
-    draft.frames.has(id)
-      == (at_choice.frames.has(id) and not app.network.ports[name].mark_of(id).is_acknowledged)
-  }
-
-  app.finish_draft()
-  spec done = app.network.ports[name]
-  prove history.keeps_acknowledged_marks(at_enter.network.ports[name], done)
-  prove is_refused(at_enter, app) or every id: Id<Frame> {
-    if at_choice.frames.has(id) { done.frames.has(id) and done.mark_of(id).is_acknowledged }
-  }
-
-  proof_only(
-    history.keeps_acknowledged_marks(at_enter.network.ports[name], done)
-      and (history.is_open_only_for_later_frames(at_choice, done) or is_refused(at_enter, app))
-  )
-}
-
 fn note_from(typed: Str) -> Frozen<Text>? {
   note = unicode.trim(typed)
   if note.is_empty() { none } else { Frozen.of(Text(note)) }
@@ -387,11 +331,6 @@ pub fn App.remove_port(edit self) {
   }
 
   @notes = @find_notes()
-}
-
-// Looking at an episode's frames acknowledges nothing, and leaves that episode selected.
-spec fn only_looks(was: App, now: App) -> Bool {
-  identical(now.network, was.network) and now.selection == was.selection
 }
 
 pub fn App.open_episode(edit self) {

@@ -189,33 +189,6 @@ pub spec fn marks_only(was: History, now: History, chosen: [Id<Frame>], change: 
     }
 }
 
-// No frame that was acknowledged has lost that, or has a different note.
-pub spec fn keeps_acknowledged_marks(was: History, now: History) -> Bool {
-  every id: Id<Frame> {
-    if was.frames.has(id) and was.mark_of(id).is_acknowledged {
-      now.frames.has(id) and now.mark_of(id) == was.mark_of(id)
-    }
-  }
-}
-
-// Each frame that was gained since `start` has the mark that it had.
-pub spec fn keeps_marks_of_later_frames(start: History, was: History, now: History) -> Bool {
-  every id: Id<Frame> {
-    if was.frames.has(id) and not start.frames.has(id) {
-      now.frames.has(id) and now.mark_of(id) == was.mark_of(id)
-    }
-  }
-}
-
-// Each episode that's open has a frame that was gained since `start`.
-pub spec fn is_open_only_for_later_frames(start: History, now: History) -> Bool {
-  every id in now.timeline.items {
-    now.episodes.at(id).is_acknowledged or any member: Id<Frame> {
-      now.grouping.owner_of(member) == id and not start.frames.has(member)
-    }
-  }
-}
-
 // The rule in SPEC.md's words.
 pub proof fn same_episode_exactly_when_close(port: History, a: Id<Frame>, b: Id<Frame>) {
   require port.frames.has(a) and port.frames.has(b)
