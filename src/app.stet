@@ -27,6 +27,9 @@ pub type Subject = episode | all_open
 // A note that's being typed, and the selected port's frames that were chosen when it was begun.
 pub data Draft { subject: Subject, frames: List<Id<Frame>>, typed: Text = "" }
 
+// The boxes that can be open over the lists.
+pub type Dialog = remove | jump(Search) | explain(Draft)
+
 pub type App {
   pub readonly network: Network,
   pub readonly feed: Feed = Feed.new(),
@@ -36,9 +39,7 @@ pub type App {
   pub readonly listing: Listing? = none,
   // The selected episode's notes.
   pub readonly notes: Notes? = none,
-  pub draft: Draft? = none,
-  pub is_confirming_removal: Bool = false,
-  pub search: Search? = none,
+  pub dialog: Dialog? = none,
 }
   // While there are any ports, one of them is selected, at the time of one of its frames.
   claim match @selection {
@@ -70,7 +71,7 @@ pub fn App.new(gap: QuietGap, take journal: Journal? = none) -> App {
 pub fn App.receive(edit self, batch: [News]) {
   // Arrivals don't move the selection, or join the frames that are being explained.
   claim old @selection is none or @selection == old @selection
-  claim @draft == old @draft
+  claim @dialog == old @dialog
 
   // Each line but a blank one or a comment is kept as a frame, or counted as bad or as left out.
   claim counted(@feed, @network, @journal)
@@ -256,10 +257,10 @@ fn App.mark(edit self, chosen: [Id<Frame>], change: Change) {
 pub fn App.start_draft(edit self) {
   claim only_looks(old self, self)
   claim if @port() is some(port) {
-    @draft == Draft { subject: :episode, frames: port.members(@episode_row()) }
+    @dialog == :explain(Draft { subject: :episode, frames: port.members(@episode_row()) })
   }
 
-  @draft = Draft { subject: :episode, frames: @episode_frames() }
+  @dialog = :explain(Draft { subject: :episode, frames: @episode_frames() })
 }
 
 // Starts a note for all of the selected port's open episodes, if it has any. The port has to stay
@@ -267,26 +268,26 @@ pub fn App.start_draft(edit self) {
 pub fn App.start_port_draft(edit self) {
   claim only_looks(old self, self)
   claim if @port() is some(port) and port.open_count() > 0 {
-    @draft == Draft { subject: :all_open, frames: port.open_frames() }
+    @dialog == :explain(Draft { subject: :all_open, frames: port.open_frames() })
   } else {
-    @draft == old @draft
+    @dialog == old @dialog
   }
 
   port = @port() else return
   if port.open_count() > 0 {
-    @draft = Draft { subject: :all_open, frames: port.open_frames() }
+    @dialog = :explain(Draft { subject: :all_open, frames: port.open_frames() })
   }
 }
 
-// Acknowledges the draft's frames, and gives them its note.
+// Closes the box, acknowledges its draft's frames, and gives them its note.
 pub fn App.finish_draft(edit self) {
-  claim if old @draft is some(draft) {
+  claim if old @dialog is some(:explain(draft)) {
     marks_or_refuses(old self, self, draft.frames, :explain(note_from(draft.typed)))
   } else {
     only_looks(old self, self)
   }
 
-  draft = @draft.take() else return
+  some(:explain(draft)) = @dialog.take() else return
   @mark(draft.frames, :explain(note_from(draft.typed)))
 }
 

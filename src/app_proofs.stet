@@ -9,17 +9,17 @@ pub fn spares_later_frames(
   meanwhile: [News],
   take typed: Text,
 ) -> ProofOnly<Bool> {
-  require app.draft is none and app.selection is not none
+  require app.dialog is not some(:explain(_)) and app.selection is not none
   claim result
 
   name = copy app.selection?.port_name else panic("a port is selected")
   spec at_choice = app.network.ports[name]
   if is_for_port { app.start_port_draft() } else { app.start_draft() }
   app.receive(meanwhile)
-  if edit app.draft is some(draft) { draft.typed = typed }
+  if edit app.dialog is some(:explain(draft)) { draft.typed = typed }
   spec at_enter = app.network.ports[name]
   prove history.only_gains(at_choice, at_enter)
-  prove if app.draft is some(draft) {
+  prove if app.dialog is some(:explain(draft)) {
     every id in draft.frames { at_choice.frames.has(id) }
   }
 
@@ -34,17 +34,17 @@ pub fn explains_earlier_frames(
   meanwhile: [News],
   take typed: Text,
 ) -> ProofOnly<Bool> {
-  require app.draft is none and app.port() is some(port) and port.open_count() > 0
+  require app.dialog is not some(:explain(_)) and app.port() is some(port) and port.open_count() > 0
   claim result
 
   name = copy app.selection?.port_name else panic("a port is selected")
   spec at_choice = app.network.ports[name]
   app.start_port_draft()
   app.receive(meanwhile)
-  if edit app.draft is some(draft) { draft.typed = typed }
+  if edit app.dialog is some(:explain(draft)) { draft.typed = typed }
   spec at_enter = app
   prove history.only_gains(at_choice, app.network.ports[name])
-  prove app.draft is some(draft) and every id: Id<Frame> {
+  prove app.dialog is some(:explain(draft)) and every id: Id<Frame> {
     draft.frames.has(id)
       == (at_choice.frames.has(id) and not app.network.ports[name].mark_of(id).is_acknowledged)
   }

@@ -76,7 +76,7 @@ test "E opens no box among frames, with no ports, with no open episode or while 
   desk.press(each("\r\r", "dydy", "\ra", "E\r", "d"))
   before = desk.render().text()
   desk.press("E")
-  expect desk.render().text() == before and desk.app.draft is none
+  expect desk.render().text() == before and desk.app.dialog is not some(:explain(_))
 }
 
 test "E types in the jump box, and in either box for a note" {

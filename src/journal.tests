@@ -203,7 +203,7 @@ fn arrive(edit app: App, edit model: Model, line: Line) {
 
 fn type_note(edit app: App, edit model: Model, word: Word?, meanwhile: Line?) {
   if meanwhile is some(line) { arrive(edit app, edit model, line) }
-  if edit app.draft is some(draft) { draft.typed = word?.name else "" }
+  if edit app.dialog is some(:explain(draft)) { draft.typed = word?.name else "" }
   app.finish_draft()
 }
 
@@ -226,8 +226,8 @@ fn act(edit app: App, edit model: Model, choice: Choice, step: Step) {
     :explain_all(_, word, meanwhile) => {
       chosen = model.open_frames(name)
       app.start_port_draft()
-      expect (app.draft is none) == chosen.is_empty()
-      if app.draft is none { return }
+      expect (app.dialog is none) == chosen.is_empty()
+      if app.dialog is none { return }
       type_note(edit app, edit model, word, meanwhile)
     }
     else => {

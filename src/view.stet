@@ -1,7 +1,7 @@
 // What the screen shows, and what each key does.
 import extra/term_ui as ui
 import extra/tui { Style }
-import ./app { App }
+import ./app { App, Subject }
 import ./feed { Feed }
 import ./history { Episode, History }
 import ./journal { Journal }
@@ -65,9 +65,11 @@ pub fn show(edit app: App) {
   feed_warnings(app.feed)
   if ui.is_pressed(:char('q'), help: "quit") { ui.quit() }
   ui.key_help()
-  if app.is_confirming_removal { removal_dialog(edit app) }
-  jump_dialog(edit app)
-  explain_dialog(edit app)
+  match app.dialog else return {
+    :remove => removal_dialog(edit app)
+    :jump(_) => jump_dialog(edit app)
+    :explain(draft) => explain_dialog(edit app, draft.subject)
+  }
 }
 
 fn port_keys(edit app: App) {
@@ -77,10 +79,10 @@ fn port_keys(edit app: App) {
   }
 
   if ui.is_pressed(:char('p'), help: "prev") and row > 0 { app.select_port(row - 1) }
-  if ui.is_pressed(:char('/'), help: "jump") { app.search = jump.Search {} }
+  if ui.is_pressed(:char('/'), help: "jump") { app.dialog = :jump(jump.Search {}) }
 
   // The key help would call E "shift+e", so it's listed with d, which works in the same places.
-  if ui.is_pressed(:char('d'), help: "remove  E explain all") { app.is_confirming_removal = true }
+  if ui.is_pressed(:char('d'), help: "remove  E explain all") { app.dialog = :remove }
   if ui.is_pressed(:char('E')) { app.start_port_draft() }
 }
 
@@ -261,37 +263,34 @@ fn removal_dialog(edit app: App) {
     ui.text("Its {episodes} and {port.frames.size().with_noun("frame", "frames")} go with it.")
     if ui.is_pressed(:char('y'), help: "remove") {
       app.remove_port()
-      app.is_confirming_removal = false
+      app.dialog = none
     }
 
-    if ui.is_pressed(:char('n'), help: "keep") or ui.is_pressed(:escape) {
-      app.is_confirming_removal = false
-    }
-
+    if ui.is_pressed(:char('n'), help: "keep") or ui.is_pressed(:escape) { app.dialog = none }
     ui.key_help()
   })
 }
 
 fn jump_dialog(edit app: App) {
-  edit search = app.search else return
+  some(:jump(search)) = edit app.dialog else return
   match jump.dialog(edit search, app.network.names) {
     :searching => return
     :canceled => {}
     :found(name) => app.select_port(app.network.position_of(name))
   }
 
-  app.search = none
+  app.dialog = none
 }
 
-fn explain_dialog(edit app: App) {
-  title = match app.draft?.subject else return {
+fn explain_dialog(edit app: App, subject: Subject) {
+  title = match subject {
     :episode => "Explain"
     :all_open => "Explain all"
   }
 
   ui.dialog("explain", title, () => {
-    edit draft = app.draft else return
+    some(:explain(draft)) = edit app.dialog else return
     if ui.text_input("note", edit draft.typed) { app.finish_draft() }
-    if ui.is_pressed(:escape, help: "cancel") { app.draft = none }
+    if ui.is_pressed(:escape, help: "cancel") { app.dialog = none }
   })
 }
