@@ -2,24 +2,19 @@
 import idmap { Id }
 import unicode
 import ./feed { Feed, News, must_count }
-import ./frame { Frame, Millis, Report }
+import ./frame { Frame, Report }
 import ./history { History, QuietGap }
 import ./journal { Journal }
 import ./jump { Search }
 import ./ledger { Entry }
-import ./listing { Listing }
 import ./mark { Change, Mark }
 import ./network {
   Network, adds_to_port, gains_no_marks, gains_one_more, keeps_other_ports, only_gains,
   total_frames,
 }
-import ./notes { Notes }
+import ./selection { Selection }
 
 part app_proofs
-
-// A port, and a time within one of its episodes. Unlike a row's number, these mean the same
-// episode after new frames have added others or joined it to its neighbor.
-pub data Selection { port_name: Text, at: Millis }
 
 // A note is for the selected episode's frames, or for the port's that aren't acknowledged.
 pub type Subject = episode | all_open
@@ -35,10 +30,6 @@ pub type App {
   pub readonly feed: Feed = Feed.new(),
   pub readonly journal: Journal? = none,
   pub readonly selection: Selection? = none,
-  // The selected episode's frames, while it's opened.
-  pub readonly listing: Listing? = none,
-  // The selected episode's notes.
-  pub readonly notes: Notes? = none,
   pub dialog: Dialog? = none,
 }
   // While there are any ports, one of them is selected, at the time of one of its frames.
@@ -52,9 +43,14 @@ spec fn is_at_a_frame(network: Network, selection: Selection) -> Bool {
     and history.has_frame_at(port.frames.values, selection.at)
 }
 
+// The same episode is selected, by the same time.
+spec fn keeps_selection(was: App, now: App) -> Bool {
+  now.selection?.port_name == was.selection?.port_name and now.selection?.at == was.selection?.at
+}
+
 // No port has changed, and the same episode is selected.
 spec fn only_looks(was: App, now: App) -> Bool {
-  identical(now.network, was.network) and now.selection == was.selection
+  identical(now.network, was.network) and keeps_selection(was, now)
 }
 
 // The action wasn't taken, and the screen has a reason to give.
@@ -70,7 +66,7 @@ pub fn App.new(gap: QuietGap, take journal: Journal? = none) -> App {
 
 pub fn App.receive(edit self, batch: [News]) {
   // Arrivals don't move the selection, or join the frames that are being explained.
-  claim old @selection is none or @selection == old @selection
+  claim old @selection is none or keeps_selection(old self, self)
   claim @dialog == old @dialog
 
   // Each line but a blank one or a comment is kept as a frame, or counted as bad or as left out.
@@ -104,15 +100,11 @@ pub fn App.receive(edit self, batch: [News]) {
     }
   }
 
-  if @selection is none and not @network.names.is_empty() {
+  if edit @selection is some(selection) {
+    selection.catch_up(@network.ports[selection.port_name])
+  } else if not @network.names.is_empty() {
     @selection = first_choice(@network, 0)
-    @notes = @find_notes()
   }
-
-  selection = @selection else return
-  (port, row) = (@network.ports[selection.port_name], @episode_row())
-  if edit @listing is some(listing) { listing.catch_up(port, row) }
-  if edit @notes is some(notes) { notes.catch_up(port, row) }
 }
 
 fn take_in(edit feed: Feed, edit network: Network, edit journal: Journal?, news: News) {
@@ -171,17 +163,13 @@ pub fn App.episode_row(self) -> Size {
 
   selection = @selection else return 0
   proof history.time_finds_episode(@network.ports[selection.port_name], selection.at)
-  @network.ports[selection.port_name].position_at(selection.at)
+  selection.row(@network.ports[selection.port_name])
 }
-
-fn App.find_notes(self) -> Notes? { Notes.new(try @port(), @episode_row()) }
 
 pub fn App.select_port(edit self, row: Size) {
   claim @selection?.port_name == @network.names[row] and identical(@network, old @network)
 
-  @close_episode()
   @selection = first_choice(@network, row)
-  @notes = @find_notes()
 }
 
 // Returns the first open episode of the port in this row, or else its first episode.
@@ -190,31 +178,29 @@ fn first_choice(network: Network, row: Size) -> Selection {
 
   port_name = network.names[row]
   port = network.ports[port_name]
-  Selection { port_name, at: port.episode(port.first_open() else 0).first }
+  Selection.new(port_name, port, port.first_open() else 0)
 }
 
 pub fn App.select_episode(edit self, row: Size) {
   claim @selection?.port_name == (old @selection)?.port_name and identical(@network, old @network)
   claim @selection is none or @episode_row() == row
 
-  @close_episode()
-  edit selection = @selection else return
-  selection.at = @network.ports[selection.port_name].episode(row).first
-  @notes = @find_notes()
+  port_name = @selection?.port_name else return
+  @selection = Selection.new(port_name, @network.ports[port_name], row)
 }
 
 // These frames of the selected port get the change and no other frame does, or else it's refused.
 spec fn marks_or_refuses(was: App, now: App, chosen: [Id<Frame>], change: Change) -> Bool {
   name = was.selection?.port_name else return only_looks(was, now)
   is_refused(was, now)
-    or (now.selection == was.selection
+    or (keeps_selection(was, now)
       and history.marks_only(was.network.ports[name], now.network.ports[name], chosen, change)
       and keeps_other_ports(was.network, now.network, name))
 }
 
 pub fn App.mark_episode(edit self, change: Change) {
   // The selected episode's frames get the change, and no other frame does.
-  claim @selection == old @selection
+  claim keeps_selection(old self, self)
   claim if (old self).port() is some(port) {
     marks_or_refuses(old self, self, port.members((old self).episode_row()), change)
   }
@@ -241,7 +227,7 @@ fn App.mark(edit self, chosen: [Id<Frame>], change: Change) {
       and entry.action == :mark(change)
   }
 
-  selection = @selection else return
+  edit selection = @selection else return
   if edit @journal is some(journal) {
     frames = @network.ports[selection.port_name].changed_by(chosen, change)
     if not journal.save(Entry { port_name: selection.port_name, frames, action: :mark(change) }) {
@@ -250,7 +236,9 @@ fn App.mark(edit self, chosen: [Id<Frame>], change: Change) {
   }
 
   @network.mark(selection.port_name, chosen, change)
-  if change is :explain(_) { @notes = @find_notes() }
+  if change is :explain(_) {
+    selection.find_notes_again(@network.ports[selection.port_name])
+  }
 }
 
 // The episode has to stay selected until the draft is finished or dropped.
@@ -324,30 +312,27 @@ pub fn App.remove_port(edit self) {
   }
 
   row = @port_row()
-  @close_episode()
   @selection = none
   @network.remove(port_name)
   if not @network.names.is_empty() {
     @selection = first_choice(@network, min(row, @network.names.size - 1))
   }
-
-  @notes = @find_notes()
 }
 
 pub fn App.open_episode(edit self) {
   claim only_looks(old self, self)
 
-  @listing = Listing.new(@port() else return, @episode_row())
+  if edit @selection is some(selection) { selection.open(@network.ports[selection.port_name]) }
 }
 
 pub fn App.close_episode(edit self) {
   claim only_looks(old self, self)
 
-  @listing = none
+  if edit @selection is some(selection) { selection.close() }
 }
 
 pub fn App.select_frame(edit self, row: Size) {
   claim only_looks(old self, self)
 
-  if edit @listing is some(listing) { listing.select(row) }
+  if edit @selection is some(selection) { selection.select_frame(row) }
 }

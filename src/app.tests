@@ -57,7 +57,9 @@ test "the console agrees with a plain list of frames" (steps: List<Step>) {
       (:report(name, at), _) => {
         app.receive([:line(copy "{at} {name.name} crc".bytes)])
         model.push(Seen { port_name: name.name, at })
-        expect chosen is none or app.selection == chosen
+        if chosen is some(was) {
+          expect app.selection?.port_name == was.port_name and app.selection?.at == was.at
+        }
       }
       (_, none) => {}
       (:choose_port(row), _) => app.select_port(Int(row) % app.network.names.size)

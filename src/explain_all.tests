@@ -15,13 +15,14 @@ test "E explains the port's open episodes, and leaves the selection where it was
   var desk = Desk.new(two_ports)
   (keys, selected) = each(("", "eth10 0 3"), ("\r{down}", "ack* 1970-01-01 00:00:02.001 0ms 1"))
   desk.press("n{keys}")
-  before = copy desk.app.selection
+  before = desk.app.selection?.at
   desk.press("E")
   expect desk.shows("╭ Explain all ")
   desk.press("  bent  pinx\x7f \r")
   expect desk.shows("1 open  3 acknowledged") and desk.render().text().count("ack* ") == 3
   expect desk.shows("\nNote: bent  pin") and not desk.shows("Explain all")
-  expect desk.selected() == selected and desk.app.selection == before
+  expect desk.selected() == selected
+  expect desk.app.selection?.port_name == "eth10" and desk.app.selection?.at == before
   desk.press("p")
   expect desk.shows("open  1970-01-01 00:00:01.500") and not desk.shows("Note:")
 }

@@ -261,7 +261,7 @@ fn expect_same(app: App, model: Model) {
         == frames.map(one => Text(one.note?.name else ""))
       expect port.episode(row).is_acknowledged == frames.all(one => one.is_acknowledged)
       if app.selection?.port_name == name and app.episode_row() == row {
-        expect app.notes?.list()
+        expect app.selection?.notes.list()
           == Set.of(frames.filter_map(one => one.note.map(word => Text(word.name)))).keys()
       }
     }

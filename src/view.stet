@@ -45,7 +45,7 @@ pub fn show(edit app: App) {
   var is_name_cut = false
   if app.selection is none {
     ui.panel("Ports", height: :fill, () => ui.label("No port has any errors."))
-  } else if app.listing is not none {
+  } else if app.selection?.listing is not none {
     is_name_cut = frame_list(edit app)
   } else {
     ui.row(height: :fill, () => {
@@ -56,7 +56,7 @@ pub fn show(edit app: App) {
     port_keys(edit app)
   }
 
-  if app.notes is some(notes) { note_rows(notes) }
+  if app.selection is some(selection) { note_rows(selection.notes) }
 
   // This row has no caption or border, so that a name as wide as the screen is still whole.
   if is_name_cut and app.selection is some(selection) { name_label.show(selection.port_name) }
@@ -172,7 +172,7 @@ fn frame_list(edit app: App) -> Bool {
   name = app.selection?.port_name else return false
   port_panel("Episode of ", name, () => {
     port = app.port() else return
-    listing = app.listing else return
+    listing = app.selection?.listing else return
     episode_summary(port.episode(app.episode_row()), listing)
     was = listing.selected_row(port)
     chosen = ui.table_list("frames", frame_columns, listing.frames.size, was, (row, column) => {
