@@ -17,6 +17,9 @@ pub data Episode {
   has_note: Bool = false,
 }
 
+// Where a frame comes among its port's: by its time, and within a millisecond by its arrival.
+pub type Place = (Millis, Size)
+
 pub type History {
   pub readonly gap: QuietGap,
   pub readonly frames: IdMap<Frame> = IdMap.new(),
@@ -276,6 +279,12 @@ pub fn History.mark_of(self, id: Id<Frame>) -> read Mark {
   require @frames.has(id)
 
   @marks[@frames.position_of(id)]
+}
+
+pub fn History.place_of(self, id: Id<Frame>) -> Place {
+  require @frames.has(id)
+
+  (@frames.at(id).at, @frames.position_of(id))
 }
 
 // Returns the frames that aren't acknowledged, in order of arrival.

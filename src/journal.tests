@@ -1,7 +1,6 @@
 import system { FakeDisk }
 import ./app { App }
 import ./desk { Desk, down, up }
-import ./listing
 
 with Fs, Disk, FileInfo, FileControl = FakeDisk.new()
 
@@ -254,7 +253,7 @@ fn expect_same(app: App, model: Model) {
     expect port.timeline.size == episodes.size
     for row, positions in episodes {
       frames = positions.map(found => model.known[found])
-      members = port.members(row).sorted_by(id => listing.order(port, id))
+      members = port.members(row).sorted_by(id => port.place_of(id))
       expect members.map(id => port.mark_of(id).is_acknowledged)
         == frames.map(one => one.is_acknowledged)
       expect members.map(id => Text(port.mark_of(id).note?.value else ""))
