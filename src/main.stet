@@ -12,9 +12,9 @@ import ./app { App }
 import ./console { Inbox, inbox }
 import ./feed { News }
 import ./history { QuietGap }
+import ./input { Input }
 import ./journal { Journal }
 import ./journal_file { Refusal }
-import ./named_pipe
 
 // Shows each port's line errors as episodes. It reads FILE, or else a live feed on standard input.
 // Each line is a frame: TIME PORT KIND [DETAIL].
@@ -34,11 +34,11 @@ const time_to_stop = 5s
 // The reader waits once it's this many lines ahead, so that a flood can't hold up the keys.
 const max_unread_lines = 20_000
 
-// Passes on each line, and then how the input ended. If reading failed, returns why. It only
-// returns once it's canceled, since the screen stays up after the input has ended.
-fn read_input(pass_on: fn() fails io.Error) -> io.Error? {
+// Puts each line in the inbox, and then how the input ended. If reading failed, returns why. It
+// only returns once it's canceled, since the screen stays up after the input has ended.
+fn read_input(edit source: Input) -> io.Error? {
   var failure: io.Error? = none
-  pass_on() catch e { failure = e }
+  source.each_line(line => queue.put(inbox, :line(line))) catch e { failure = e }
   if tasks.is_canceled() { return none }
 
   _ = queue.put(inbox, if failure is some(e) { :failed("{e}") } else { :ended })
@@ -46,24 +46,23 @@ fn read_input(pass_on: fn() fails io.Error) -> io.Error? {
   failure
 }
 
-fn pass_on_lines(edit reader: io.Reader) {
-  while reader.read_line() is some(line) and queue.put(inbox, :line(line)) {}
-}
+// A task can't change what it captures, so the console's is lent this. It takes the journal out,
+// and leaves how it ended.
+type LentToConsole { journal: Journal?, ending: ui.Ending = :interrupted }
 
-// What the console's task is lent, since a task can't change what it captures.
-type Shift { journal: Journal?, ending: ui.Ending = :interrupted }
+// Takes over the terminal, runs the console while the input is read, and puts the terminal back.
+fn run_on_screen(edit source: Input, gap: QuietGap, take journal: Journal?) -> ui.Ending {
+  var lent = LentToConsole { journal }, failure: io.Error? = none
+  (ending, received) = terminal.full_screen(time_to_stop, screen => {
+    with ScreenIo = screen.io(), Inbox = Queue<News>.new(max_unread_lines) {
+      failure = tasks.cancel_when_with(
+        edit lent,
+        () => read_input(edit source),
+        (edit own) => { own.ending = console.run(App.new(gap, own.journal.take())) },
+      )
+    }
 
-// Takes over the terminal, runs the console beside `read`, and then puts the terminal back.
-fn run_on_screen(gap: QuietGap, take journal: Journal?, read: fn() -> io.Error?) -> ui.Ending {
-  var shift = Shift { journal }, failure: io.Error? = none
-  (ending, received) = terminal.full_screen(time_to_stop, screen => with ScreenIo = screen.io() {
-    failure = tasks.cancel_when_with(
-      edit shift,
-      () => read(),
-      (edit lent) => { lent.ending = console.run(App.new(gap, lent.journal.take())) },
-    )
-
-    shift.ending
+    lent.ending
   })
 
   // If a signal stopped the program, it exits by that signal once main has returned.
@@ -80,32 +79,14 @@ fn open_journal(journal_path: Path?, capture: Path?) -> Journal? {
   journal.open(path)
 }
 
-fn run(capture: Path?, gap: QuietGap, journal_path: Path?) -> ui.Ending {
-  with Inbox = Queue<News>.new(max_unread_lines) {
-    if capture is some(path) {
-      // The capture comes first, so that a new journal can't take the place of a missing one.
-      var file = io.open(path), reader = file.reader()
-      journal = open_journal(journal_path, capture)
+fn run(path: Path?, gap: QuietGap, journal_path: Path?) -> ui.Ending {
+  // The capture comes first, so that a new journal can't take the place of a missing one.
+  capture = path.map(named => input.open(named))
 
-      // Standard input may be redirected even so. The path may name it, so that's opened first.
-      if not Terminal.is_terminal(:input) { _ = terminal.take_over_input() }
-      run_on_screen(gap, journal, () => read_input(() => {
-        // By now /dev/stdin is the keyboard, so standard input ends even if its pipe has a name.
-        if named_pipe.is_at(path) {
-          named_pipe.each_line(path, edit file, line => { _ = queue.put(inbox, :line(line)) })
-        } else {
-          pass_on_lines(edit reader)
-        }
-      }))
-    } else {
-      journal = open_journal(journal_path, capture)
-      piped = terminal.take_over_input()
-      run_on_screen(gap, journal, () => with Stdin = piped {
-        var reader = io.stdin()
-        read_input(() => pass_on_lines(edit reader))
-      })
-    }
-  }
+  // The journal is compared with standard input, so it's opened before that's the keyboard.
+  journal = open_journal(journal_path, path)
+  var source = input.switch_to_keyboard(capture)
+  run_on_screen(edit source, gap, journal)
 }
 
 // Says why the input isn't to be read, if it isn't. Reading the keyboard would take the console's

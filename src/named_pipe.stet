@@ -20,7 +20,7 @@ pub fn is_at(path: Path) -> Bool {
 }
 
 // Passes on each line until it's canceled. `pipe` is open on `path`, and hasn't been read.
-pub fn each_line(path: Path, edit pipe: io.File, pass_on: fn([u8])) {
+pub fn each_line(path: Path, edit pipe: io.File, pass_on: fn(take List<u8>) -> Bool) {
   var read_size: Size = 0
   while not tasks.is_canceled() {
     read_turn(pipe, edit read_size, pass_on)
@@ -43,7 +43,7 @@ fn reopen(path: Path, pipe: io.File) -> io.File? {
 }
 
 // Reads until the pipe is empty and has no writer, which ends a line too.
-fn read_turn(pipe: io.File, edit read_size: Size, pass_on: fn([u8])) {
+fn read_turn(pipe: io.File, edit read_size: Size, pass_on: fn(take List<u8>) -> Bool) {
   var lines = LineReader.new(system.no_limit)
   loop {
     has_line = lines.next(() => pipe.next_at(edit read_size)) catch streams.LineTooLong(_) {
@@ -51,7 +51,8 @@ fn read_turn(pipe: io.File, edit read_size: Size, pass_on: fn([u8])) {
     }
 
     if not has_line { return }
-    line = lines.line()
-    pass_on(if lines.number == 1 { line.strip_prefix(byte_order_mark) else line } else { line })
+    whole = lines.line()
+    line = if lines.number == 1 { whole.strip_prefix(byte_order_mark) else whole } else { whole }
+    if not pass_on(line) { return }
   }
 }
