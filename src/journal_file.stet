@@ -40,10 +40,13 @@ pub type JournalFile {
   log: io.Appender,
   // Where the last finished line ends.
   end: Size = 0,
-  checksum: u32 = 0,
   may_have_unfinished_line: Bool = true,
-  // A checksum of every byte up to `end`, and the file's times when it last had just those.
-  digest: u32 = 0,
+  // This covers the records so far. Each line stores it, so that the next start can find damage.
+  records_checksum: u32 = 0,
+  // This covers every byte up to `end`, and is never stored. It tells this run whether the file has
+  // been written over.
+  file_checksum: u32 = 0,
+  // The file's times when it was opened, or just after this run last added to it.
   times: Times,
 }
   claim @may_have_unfinished_line or @end == @log.size
@@ -56,34 +59,42 @@ pub fn open(path: Path, replay: fn([u8]) -> Bool) -> JournalFile {
   }
 
   var file = JournalFile { times: times_of(log.file), log }
-  if file.has_title() {
-    file.read_records(replay)
+  match file.read_title() {
+    :whole => {
+      file.read_records(replay)
 
-    // The last console may have been killed before its last sync.
-    file.log.sync()
-  } else {
-    file.add_line(title.bytes)
+      // The last console may have been killed before its last sync.
+      file.log.sync()
+    }
+    :unfinished => file.add_line(title.bytes)
+    :something_else => fail Refusal.not_a_journal
   }
 
   file
 }
 
-// Returns false if the file is empty, or a crash cut its title short.
-fn JournalFile.has_title(self) -> Bool {
+// A title is unfinished if the file is empty, or a crash came while it was being written.
+type Title = whole | unfinished | something_else
+
+fn JournalFile.read_title(self) -> Title {
   expected = concat([title, "\n"])
   found = @log.file.read_exact(0, min(@log.size, expected.size)) else fail @log.file.error(:changed)
-  if found == expected { return true }
-  if @log.size > expected.size { fail Refusal.not_a_journal }
+  if found == expected { return :whole }
+
+  // No record is added until the title is on the disk.
+  if @log.size > expected.size { return :something_else }
+
+  // A power cut can leave zeros for any bytes that weren't synced yet.
   for at, byte in found {
-    if byte != expected[at] and byte != 0 { fail Refusal.not_a_journal }
+    if byte != expected[at] and byte != 0 { return :something_else }
   }
 
-  false
+  :unfinished
 }
 
 fn JournalFile.read_records(edit self, replay: fn([u8]) -> Bool) {
   @end = title.size + 1
-  @digest = with_line(0, title.bytes)
+  @file_checksum = with_line(0, title.bytes)
   var reader = @log.file.reader(at: @end), line_number = 1
   while reader.read_until('\n') is some(line) {
     line_number += 1
@@ -93,16 +104,19 @@ fn JournalFile.read_records(edit self, replay: fn([u8]) -> Bool) {
     }
 
     body = line.slice(prefix_size, line.size) else fail Refusal.damaged(line_number)
-    @checksum = crc.crc32c(@checksum, body)
-    if not line.starts_with(prefix(body.size, @checksum)) { fail Refusal.damaged(line_number) }
+    @records_checksum = crc.crc32c(@records_checksum, body)
+    if not line.starts_with(prefix(body.size, @records_checksum)) {
+      fail Refusal.damaged(line_number)
+    }
+
     record = codec.from_base64(body) else fail Refusal.damaged(line_number)
     if not replay(record) { fail Refusal.damaged(line_number) }
     @end += line.size + 1
-    @digest = with_line(@digest, line)
+    @file_checksum = with_line(@file_checksum, line)
   }
 }
 
-fn with_line(digest: u32, line: [u8]) -> u32 { crc.crc32c(crc.crc32c(digest, line), "\n") }
+fn with_line(checksum: u32, line: [u8]) -> u32 { crc.crc32c(crc.crc32c(checksum, line), "\n") }
 
 fn prefix(size: Size, checksum: u32) -> Text {
   "{size.hex(size_digits)} {Int(checksum).hex(checksum_digits)} "
@@ -124,9 +138,9 @@ pub fn JournalFile.add(edit self, record: [u8]) {
   claim if succeeds { @end > old @end and @log.synced_size == @end }
 
   body = codec.base64(record)
-  checksum = crc.crc32c(@checksum, body.bytes)
+  checksum = crc.crc32c(@records_checksum, body.bytes)
   @add_line(concat([prefix(body.size, checksum), body]))
-  @checksum = checksum
+  @records_checksum = checksum
 }
 
 fn JournalFile.add_line(edit self, line: [u8]) {
@@ -135,17 +149,17 @@ fn JournalFile.add_line(edit self, line: [u8]) {
     @end == old @end + line.size + 1 and @log.size == @end and @log.synced_size == @end
   }
 
+  // A file that another program has written over mustn't be cut or added to.
   @fail_if_written_over()
   if @may_have_unfinished_line { @cut_unfinished_line() }
   @may_have_unfinished_line = true
   {
-    @log.add(line)
-    @times = times_of(@log.file)
-    @log.sync()
+    @write_and_sync(line)
+
+    // A sync takes long enough for that to happen meanwhile, and until its LF the line can still be
+    // given up.
     @fail_if_written_over()
-    @log.add("\n")
-    @times = times_of(@log.file)
-    @log.sync()
+    @write_and_sync("\n")
   } catch e {
     // The LF may have been written even so. If this cut fails too, the next line tries it again.
     @cut_unfinished_line() catch _ {}
@@ -153,8 +167,19 @@ fn JournalFile.add_line(edit self, line: [u8]) {
   }
 
   @end = @log.size
-  @digest = with_line(@digest, line)
+  @file_checksum = with_line(@file_checksum, line)
   @may_have_unfinished_line = false
+}
+
+// Each write moves the file's times. Unless they're noted again, the next check reads the whole
+// file. They're noted before the sync, so that another program's write during it isn't taken for
+// ours.
+fn JournalFile.write_and_sync(edit self, piece: [u8]) {
+  proved require @may_have_unfinished_line
+
+  @log.add(piece)
+  @times = times_of(@log.file)
+  @log.sync()
 }
 
 // Once it has written, the appender only notices a change of size or name. New times needn't mean
@@ -163,7 +188,7 @@ fn JournalFile.fail_if_written_over(self) {
   if times_of(@log.file) == @times { return }
   var found: u32 = 0
   @log.file.read_with(max_bytes: @end, piece => { found = crc.crc32c(found, piece) })
-  if found != @digest { fail @log.file.error(:changed) }
+  if found != @file_checksum { fail @log.file.error(:changed) }
 }
 
 fn JournalFile.cut_unfinished_line(edit self) {
