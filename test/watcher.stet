@@ -1,5 +1,6 @@
 // What the scripts in test/ and slow/ share. It has no main, so it isn't run as one of them.
 import exec
+import io
 import net
 import tasks
 import unix
@@ -24,7 +25,9 @@ pub fn Watcher.new(line: Str) -> Watcher {
     input_permit: exec.any_input(),
   }
 
-  :started(child) = exec.start(exec.any_shell("sh", line), options) else panic("it didn't start")
+  // A shell that has started keeps the file that it opened, so the next Watcher can replace it.
+  io.save("watched.sh", line)
+  :started(child) = exec.start("sh watched.sh", options) else panic("it didn't start")
   terminal = Exec.stream(child, :input) else panic("it has no terminal")
   Watcher { child, terminal, screen: tui.Pane.new(80, 24, 0) }
 }
@@ -76,6 +79,7 @@ pub fn play(line: Str, steps: [(Str, Str)]) {
 
 // Runs a shell line with no terminal. It has to succeed.
 pub fn shell(line: Str) {
-  ran = exec.run(exec.any_shell("sh", line), timeout: 60s)
+  io.save("line.sh", line)
+  ran = exec.run("sh line.sh", timeout: 60s)
   if ran.output_if_ok() is none { panic("{line} failed") }
 }
