@@ -31,8 +31,7 @@
 - Frames are recognized by the millisecond, and by the exact bytes of their kind and detail, even bytes that aren't UTF-8 and so look alike.
 - A frame that's removed in this run isn't counted as left out. Both it and one that's left out still count among their identical frames.
 - A key that would change no frame saves nothing, so it neither brings up `Not saved:` nor clears it.
-- A journal that's moved, replaced, cut or added to while the console runs can't be saved to. Touching it may stop saving too, if this run hasn't saved yet.
-- The `Explain` and `Explain all` boxes close at Enter, even if the note can't be saved.
+- A journal that's moved, replaced, cut or added to while the console runs can't be saved to.
 - With a journal, `E` is one action, so all of its episodes are saved or none is.
 - Any kind of white space is dropped from a note's ends.
 - A bad line is skipped. The screen counts those lines, and gives the number of the first and what's wrong with it.

@@ -376,7 +376,7 @@ test "a capture with only bad lines has no errors, and a warning" {
   expect screen.contains("Skipped 3 bad lines. Line 1: the time isn't milliseconds or RFC 3339")
 }
 
-test "README.md's first example shows the sample capture" {
+test "README.md's example of a file shows the sample capture" {
   run_as_written()
   Fs.files["sample.log"] = sample_log
   Env.arguments = ["sample.log"]
@@ -385,7 +385,7 @@ test "README.md's first example shows the sample capture" {
   expect last_screen().contains("5 open") and last_screen().contains("3 ports  11 frames")
 }
 
-test "README.md's second example shows it as a live feed" {
+test "README.md's example of a live feed shows it too" {
   run_as_written()
   pipe_in(Script { steps: [:stdout(sample_log.utf8_lossy()), :sleep(1h)] })
   Env.arguments = ["--gap", "500"]

@@ -42,6 +42,32 @@ fn with_sample(play: fn()) {
   })
 }
 
+const readme: [u8] = embed "../README.md"
+
+// Returns the screen's rows as README.md shows them, without the empty ones.
+fn as_in_readme(console: HostProcess) -> Text {
+  rows = screen(console).lines().filter(row => not row.replace("│", "").is_blank())
+  "\n\n{rows.map(row => "    {row.trim_end()}\n").join("")}\n"
+}
+
+test "README.md's first run goes as it's shown" with scenarios {
+  with_sample(() => {
+    arguments = "--journal work.journal sample.log"
+    expect readme.contains("out/main {arguments}\n")
+    first = start(arguments)
+    expect readme.contains(as_in_readme(first))
+    press(first, "\resquashed patch lead\r")
+    explained = as_in_readme(first)
+    expect readme.contains(explained) and explained.contains("Note: squashed patch lead")
+    quit(first)
+
+    second = start(arguments)
+    expect states(second) == "ack* open" and not shows(second, "Note:")
+    press(second, "\r{up}")
+    expect as_in_readme(second) == explained
+  })
+}
+
 fn work_on_sample() {
   console = start("--journal j sample.log")
   press(console, "\resquashed patch lead\r")
