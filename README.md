@@ -76,10 +76,10 @@ Your work belongs to frames, so the capture may grow or lose lines, and `--gap` 
 
 Each action is on the disk before it's shown as done, and one that a crash cuts short is lost whole. If it can't be saved, it doesn't happen, and a row says `Not saved:` and why until a save succeeds. A journal is refused, and left as it was, if it can't be read or written, is in use, is damaged or is something else.
 
-A journal that's written over while it's in use can't be saved to, whatever its size. Reading it or copying it elsewhere does no harm.
+A journal that's written over while it's in use can't be saved to, whatever its size. Reading it or copying it elsewhere does no harm. The few cases where saving falls short are under Limits, below.
 
 ## What's proved
-Stet's compiler proves the rules below, for any frames in any order. In short, frames are grouped and counted rightly, and an action changes only the frames that it was meant for. `stet prove` checks the proofs.
+Stet's compiler proves the rules below, for any frames in any order. In short, frames are grouped and counted rightly, and acknowledging or explaining changes only the frames that were chosen. `stet prove` checks the proofs.
 
 The rules for episodes and ports are in src/history.stet and src/network.stet.
 - Two consecutive frames of a port are in the same episode exactly when they're at most the quiet gap apart.
